@@ -1,0 +1,3 @@
+module betagroups
+
+go 1.23
