@@ -1,0 +1,37 @@
+// The new arithmetic. A tester's checksum puts them in one of 100 slots, which form a ring, and a
+// trial fills one slot for each percent, going up from its first slot.
+import sha256
+
+pub const slot_count = 100
+
+pub type Slot = Int where 0 <= it < slot_count
+pub type Percent = Int where 0 <= it <= 100
+
+// Each name gets a ring of its own, so that the same testers aren't first in line for every trial.
+pub fn seed_for(name: Str) -> u64 {
+  sha256.sha256(name).be64(0) else panic("a digest has 32 bytes")
+}
+
+// The checksums of similar IDs are close together, so they're mixed first, by SplitMix64's last
+// step. Changing anything here would move every tester.
+pub fn slot_of(checksum: i32, seed: u64) -> Slot {
+  var bits = seed ^ u64(u32.wrap(checksum))
+  bits = (bits ^ (bits >> 30)) *% 0xbf58_476d_1ce4_e5b9
+  bits = (bits ^ (bits >> 27)) *% 0x94d0_49bb_1331_11eb
+  Int((bits ^ (bits >> 31)) % slot_count)
+}
+
+// The slots that a trial fills. After slot 99 comes slot 0.
+pub data Span { first: Slot, size: Percent }
+
+pub fn Span.has(self, slot: Slot) -> Bool {
+  claim result == (@first <= slot < @first + @size or slot + slot_count < @first + @size)
+
+  (slot - @first).floor_mod(slot_count) < @size
+}
+
+pub proof fn a_larger_span_keeps_every_slot(before: Span, after: Span, slot: Slot) {
+  require before.first == after.first and before.size <= after.size
+
+  claim if before.has(slot) { after.has(slot) }
+}
