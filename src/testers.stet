@@ -1,0 +1,41 @@
+// The list of testers, which is a CSV file with the columns id and status.
+import csv
+
+// A new tester has no old group. A protected one is an existing tester who must keep theirs.
+pub type Status = new | existing | protected
+
+pub data Tester { id: Text, status: Status }
+
+Tester is csv.Csv
+
+pub type Mistake =
+  | missing_column(name: Text)
+  | blank_id(line: Int)
+  | repeated_id(line: Int, id: Text)
+
+pub fn Mistake.message(self) -> Text {
+  match self {
+    :missing_column(name) => "the first line has no column named {name}"
+    :blank_id(line) => "line {line}: the ID is blank"
+    :repeated_id(line, id) => "line {line}: {id} is listed twice"
+  }
+}
+
+// IDs are kept exactly as they're written, since the checksum counts every byte.
+pub fn parse(text: Str) -> List<Tester> {
+  var reader = csv.named_reader(text, ',')
+  for column in csv.column_names<Tester>() {
+    if not reader.names.has(column) { fail Mistake.missing_column(column) }
+  }
+
+  var testers = List<Tester>(), seen = Set<Text>()
+  while reader.next() {
+    tester = reader.decode<Tester>()
+    if tester.id.is_blank() { fail Mistake.blank_id(reader.line) }
+    if seen.has(tester.id) { fail Mistake.repeated_id(reader.line, tester.id) }
+    seen.add(tester.id)
+    testers.push(tester)
+  }
+
+  testers
+}
