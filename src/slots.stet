@@ -35,3 +35,16 @@ pub proof fn a_larger_span_keeps_every_slot(before: Span, after: Span, slot: Slo
 
   claim if before.has(slot) { after.has(slot) }
 }
+
+// Two spans share a slot only if one of them has the other's first slot.
+pub fn Span.overlaps(self, other: Span) -> Bool {
+  claim every slot: Slot {
+    if @has(slot) and other.has(slot) { result }
+  }
+
+  claim if result {
+    @has(other.first) and other.has(other.first) or @has(@first) and other.has(@first)
+  }
+
+  @size > 0 and other.size > 0 and (@has(other.first) or other.has(@first))
+}

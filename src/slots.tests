@@ -38,3 +38,7 @@ test "two rings are independent" {
 
   expect (in_both - 1_000).abs() < 150
 }
+
+test "spans overlap just when they share a slot" (a: Span, b: Span) {
+  expect a.overlaps(b) == all_slots().any(slot => a.has(slot) and b.has(slot))
+}
