@@ -25,16 +25,17 @@ data Inputs {
 Options is cli.Cli { command as "COMMAND" }
 Inputs is cli.Cli { plan as "PLAN", testers as "TESTERS" }
 
-// The ways that a run can fail. Each one holds the message for the user.
-type Failure = bad_input(Text) | write_failed(Text)
+// The ways that a run can fail. Each one holds what to tell the user.
+type Failure = refused(reasons: List<Text>) | bad_input(Text) | write_failed(Text)
 
 fn read_plan(file: cli.File) -> Plan {
   plans.parse(io.read(file.path())) catch e {
-    fail Failure.bad_input(match e {
-      io.Error(error) => "{error.unquoted()}"
-      json.Error(error) => "{file}: {error}"
-      plans.Mistake(mistake) => "{file}: {mistake.message()}"
-    })
+    fail match e {
+      io.Error(error) => Failure.bad_input("{error.unquoted()}")
+      json.Error(error) => Failure.bad_input("{file}: {error}")
+      plans.Mistake(mistake) => Failure.bad_input("{file}: {mistake.message()}")
+      plans.Overlap(overlap) => Failure.refused([overlap.message()])
+    }
   }
 }
 
@@ -62,10 +63,16 @@ fn report_error(exit_code: u8, message: Str) -> u8 {
   io.report(exit_code, "betagroups: {system.unquoted_line(message)}")
 }
 
+fn report_refusal(reasons: [Text]) -> u8 {
+  for reason in reasons { _ = report_error(1, reason) }
+  report_error(1, "the plan is refused")
+}
+
 fn main() -> u8 {
   options = cli.read<Options>("betagroups") catch e { return cli.report(e) }
   run(options) catch failure {
     return match failure {
+      :refused(reasons) => report_refusal(reasons)
       :bad_input(message) => report_error(2, message)
       :write_failed(message) => report_error(3, message)
     }

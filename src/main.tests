@@ -24,7 +24,14 @@ const testers_csv = """
 const plan_json = """
   \{
     "stages": ["pilot", "wide"],
-    "trials": [\{"name": "dark-mode", "old_percent": 20, "percents": [20, 50]}]
+    "trials": [
+      \{"name": "dark-mode", "old_percent": 20, "percents": [20, 50]},
+      \{"name": "tabs", "old_percent": 10, "percents": [10, 40]},
+      \{"name": "sidebar", "old_percent": 10, "percents": [10, 30]}
+    ],
+    "exclusive": [
+      \{"name": "layout", "trials": [\{"name": "tabs", "weight": 60}, \{"name": "sidebar", "weight": 40}]}
+    ]
   }
   """
 
@@ -39,14 +46,36 @@ fn failed(exit_code: u8, message: Str) -> CommandResult {
   CommandResult { exit_code, stderr: "betagroups: {message}\n" }
 }
 
+fn refused(reasons: [Text]) -> CommandResult {
+  stderr = reasons.map(reason => "betagroups: {reason}\n").join("")
+  CommandResult { exit_code: 1, stderr: stderr + "betagroups: the plan is refused\n" }
+}
+
 test "members lists each trial's testers at each stage" with scenarios {
   with_tool(() => {
     expect run_command("members plan testers") == printed([
       "stage,trial,tester",
       "pilot,dark-mode,bob",
+      "pilot,tabs,bob",
+      "pilot,sidebar,hana",
       "wide,dark-mode,bob",
       "wide,dark-mode,cleo",
       "wide,dark-mode,hana",
+      "wide,tabs,ann",
+      "wide,tabs,bob",
+      "wide,tabs,dev",
+      "wide,sidebar,cleo",
+      "wide,sidebar,hana",
+    ])
+  })
+}
+
+test "a plan whose exclusive trials would meet is refused" with scenarios {
+  with_tool(() => {
+    write_file("plan", plan_json.replace("[10, 40]", "[10, 61]"))
+    expect run_command("members plan testers") == refused([
+      "at the stage wide, tabs and sidebar are exclusive but would share slots: "
+        + "a trial can only outgrow its weight into the slots of trials that are at 0%",
     ])
   })
 }

@@ -18,6 +18,8 @@ pub fn ExclusiveSet.lists(self, trial: Str) -> Bool { @trials.any(share => share
 // The position of the trial's set, if it has one, the seed of its ring, and its first slot.
 pub data Place { set: Size?, seed: u64, first: Slot }
 
+pub fn Place.is_in_set_with(self, other: Place) -> Bool { @set is not none and @set == other.set }
+
 pub fn place_of(trial: Str, sets: [ExclusiveSet]) -> Place {
   position = sets.find_where(set => set.lists(trial))
     else return Place { set: none, seed: slots.seed_for(trial), first: 0 }

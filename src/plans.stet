@@ -1,27 +1,24 @@
 // A rollout plan: its stages, its trials, and the slots that each trial fills at each stage.
 import json { Json }
-import ./slots { Percent, Slot, Span }
+import ./places { ExclusiveSet, Name, Place, place_of }
+import ./slots { Percent, Span }
 
-pub type Name = Text where not it.is_blank(), "can't be blank"
 pub type Stages = List<Name> where not it.is_empty(), "needs at least one stage"
 
 // `old_percent` has no default, since leaving it out by mistake would hide who has the trial today.
 pub data Trial { name: Name, old_percent: Percent, percents: List<Percent> }
 
 // A plan as it's written, before it's checked.
-pub data Draft { stages: Stages, trials: List<Trial> }
+pub data Draft { stages: Stages, trials: List<Trial>, exclusive: List<ExclusiveSet> = [] }
 
 pub Draft is Json
-
-// Where a trial's slots are: the seed of their ring, and the first of them. No percentage goes into
-// this, which is why changing one reshuffles nobody.
-pub data Place { seed: u64, first: Slot }
 
 // A draft that has been checked. Other modules name its trials and stages by their positions.
 pub type Plan {
   pub readonly stages: Stages,
   pub readonly trials: List<Trial>,
-  pub readonly places: List<Place>,
+  pub readonly exclusive: List<ExclusiveSet>,
+  places: List<Place>,
 }
   claim @places.size == @trials.size
   claim every trial in @trials { trial.percents.size == @stages.size }
@@ -30,22 +27,52 @@ pub type Mistake =
   | repeated_stage(name: Text)
   | repeated_trial(name: Text)
   | wrong_percent_count(trial: Text)
+  | repeated_set(name: Text)
+  | unknown_trial(set: Text, trial: Text)
+  | listed_twice(trial: Text)
+  | borrowed_name(set: Text)
 
 pub fn Mistake.message(self) -> Text {
   match self {
     :repeated_stage(name) => "two stages are named {name}"
     :repeated_trial(name) => "two trials are named {name}"
     :wrong_percent_count(trial) => "the trial {trial} needs one percentage for each stage"
+    :repeated_set(name) => "two exclusive sets are named {name}"
+    :unknown_trial(set, trial) => "the exclusive set {set} lists {trial}, which isn't a trial"
+    :listed_twice(trial) => "{trial} is listed twice under exclusive, and can only be in one set"
+    :borrowed_name(set) => "the exclusive set {set} has the name of a trial that isn't in it"
   }
+}
+
+// Two exclusive trials that would fill the same slot.
+pub data Overlap { stage: Text, first: Text, second: Text }
+
+pub fn Overlap.message(self) -> Text {
+  "at the stage {@stage}, {@first} and {@second} are exclusive but would share slots: a trial can only outgrow its weight into the slots of trials that are at 0%"
 }
 
 pub fn parse(source: [u8]) -> Plan { Plan(json.decode_strict<Draft>(source)) }
 
 pub fn Plan.new(draft: Draft) -> Plan {
   claim if succeeds {
-    result.stages == draft.stages and result.trials == draft.trials
+    result.stages == draft.stages
+      and result.trials == draft.trials
+      and result.exclusive == draft.exclusive
   }
 
+  check_trials(draft)
+  check_sets(draft)
+  trial_places = draft.trials.map(trial => place_of(trial.name, draft.exclusive))
+  check_overlaps(draft, trial_places)
+  Plan {
+    stages: draft.stages,
+    trials: draft.trials,
+    exclusive: draft.exclusive,
+    places: trial_places,
+  }
+}
+
+fn check_trials(draft: Draft) {
   if first_repeat(draft.stages) is some(name) { fail Mistake.repeated_stage(name) }
   if first_repeat(draft.trials.map(trial => trial.name)) is some(name) {
     fail Mistake.repeated_trial(name)
@@ -54,9 +81,41 @@ pub fn Plan.new(draft: Draft) -> Plan {
   for trial in draft.trials {
     if trial.percents.size != draft.stages.size { fail Mistake.wrong_percent_count(trial.name) }
   }
+}
 
-  places = draft.trials.map(trial => Place { seed: slots.seed_for(trial.name), first: 0 })
-  Plan { stages: draft.stages, trials: draft.trials, places }
+fn check_sets(draft: Draft) {
+  if first_repeat(draft.exclusive.map(set => set.name)) is some(name) {
+    fail Mistake.repeated_set(name)
+  }
+
+  listed = draft.exclusive.flat_map(set => set.trials.map(share => share.name))
+  if first_repeat(listed) is some(name) { fail Mistake.listed_twice(name) }
+
+  names = Set.of(draft.trials.map(trial => trial.name))
+  for set in draft.exclusive {
+    // A name chooses a ring, so the set would be sharing one with that trial.
+    if names.has(set.name) and not set.lists(set.name) { fail Mistake.borrowed_name(set.name) }
+    for share in set.trials {
+      if not names.has(share.name) { fail Mistake.unknown_trial(set.name, share.name) }
+    }
+  }
+}
+
+fn check_overlaps(draft: Draft, trial_places: [Place]) {
+  for a, first in draft.trials {
+    for b, second in draft.trials {
+      if a == b or not trial_places[a].is_in_set_with(trial_places[b]) { continue }
+      for stage, name in draft.stages {
+        if span(first, trial_places[a], stage).overlaps(span(second, trial_places[b], stage)) {
+          fail Overlap { stage: name, first: first.name, second: second.name }
+        }
+      }
+    }
+  }
+}
+
+fn span(trial: Trial, place: Place, stage: Size) -> Span {
+  Span { first: place.first, size: trial.percents[stage] }
 }
 
 fn first_repeat(names: [Name]) -> Name? {
@@ -75,13 +134,16 @@ pub fn Plan.percent(self, trial: Size, stage: Size) -> Percent {
   @trials[trial].percents[stage]
 }
 
-fn Plan.span(self, trial: Size, stage: Size) -> Span {
-  Span { first: @places[trial].first, size: @percent(trial, stage) }
+pub fn Plan.are_exclusive(self, a: Size, b: Size) -> Bool {
+  require a < @trials.size and b < @trials.size
+
+  a != b and @places[a].is_in_set_with(@places[b])
 }
 
 // Whether the slots put a tester with this checksum in the trial.
 pub fn Plan.selects(self, checksum: i32, trial: Size, stage: Size) -> Bool {
   require trial < @trials.size and stage < @stages.size
 
-  @span(trial, stage).has(slots.slot_of(checksum, @places[trial].seed))
+  place = @places[trial]
+  span(@trials[trial], place, stage).has(slots.slot_of(checksum, place.seed))
 }

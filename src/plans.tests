@@ -1,3 +1,5 @@
+import ./places { Share, Weight }
+
 fn trial(name: Name, percents: List<Percent>) -> Trial { Trial { name, old_percent: 0, percents } }
 
 test "a plan is read from JSON" {
@@ -38,4 +40,58 @@ test "names are unique, and each stage has a percentage" {
 test "a tester is selected once the percentage passes their slot" {
   plan = Plan(Draft { stages: ["a", "b"], trials: [trial("dark-mode", [39, 40])] })
   expect not plan.selects(0, 0, 0) and plan.selects(0, 0, 1)
+}
+
+fn set(name: Name, weights: [(Name, Weight)]) -> ExclusiveSet {
+  ExclusiveSet { name, trials: weights.map(((member, weight)) => Share { name: member, weight }) }
+}
+
+fn with_sets(take exclusive: List<ExclusiveSet>) -> Plan {
+  Plan(Draft { stages: ["a"], trials: [trial("x", [1]), trial("y", [1])], exclusive })
+}
+
+test "a set lists real trials, each of them once" {
+  expect with_sets([set("s", [("x", 50), ("z", 50)])]) fails Mistake.unknown_trial("s", "z")
+  expect with_sets([set("s", [("x", 50), ("x", 50)])]) fails Mistake.listed_twice("x")
+  expect with_sets([set("s", [("x", 50)]), set("t", [("x", 50)])]) fails Mistake.listed_twice("x")
+  expect with_sets([set("s", []), set("s", [])]) fails Mistake.repeated_set("s")
+  expect with_sets([set("y", [("x", 50)])]) fails Mistake.borrowed_name("y")
+}
+
+test "weights can't add up to more than the ring" {
+  shares = `[{"name": "x", "weight": 50}, {"name": "y", "weight": 51}]`
+  source = `{"stages": ["a"], "trials": [], "exclusive": [{"name": "s", "trials": ` + shares + "}]}"
+  expect parse(source) fails json.Error { path: "exclusive[0]", .. }
+}
+
+test "a trial keeps its testers when it heads a new set of the same name" (
+  checksum: i32,
+  percent: Percent,
+) {
+  draft = Draft { stages: ["a"], trials: [trial("x", [percent]), trial("y", [0])] }
+  in_set = Plan(Draft { ..draft, exclusive: [set("x", [("x", 50), ("y", 50)])] })
+  expect in_set.selects(checksum, 0, 0) == Plan(draft).selects(checksum, 0, 0)
+}
+
+// The trials x and y have 30 and 70 slots, and these percentages at the second stage.
+fn rivals_at(x: Percent, y: Percent) -> Plan {
+  trials: List<Trial> = [trial("x", [0, x]), trial("y", [0, y])]
+  Plan(Draft { stages: ["a", "b"], trials, exclusive: [set("s", [("x", 30), ("y", 70)])] })
+}
+
+test "a trial outgrows its weight only while its rival is off" {
+  for x in 0..=100 {
+    for y in 0..=100 {
+      if (x <= 30 and y <= 70) or x == 0 or y == 0 {
+        expect rivals_at(x, y).are_exclusive(0, 1)
+      } else {
+        expect rivals_at(x, y) fails Overlap { stage: "b", first: "x", second: "y" }
+      }
+    }
+  }
+}
+
+test "rivals that fill their ring have every tester just once" (checksum: i32) {
+  plan = rivals_at(30, 70)
+  expect plan.selects(checksum, 0, 1) != plan.selects(checksum, 1, 1)
 }
