@@ -52,7 +52,12 @@ fn read_testers(file: cli.File) -> List<Tester> {
 
 fn run(options: Options) {
   :members(inputs) = options.command
-  rollout = rollouts.apply(read_plan(inputs.plan), read_testers(inputs.testers))
+  plan = read_plan(inputs.plan)
+  people = read_testers(inputs.testers)
+  rollout = rollouts.apply(plan, people) catch conflicts {
+    fail Failure.refused(conflicts.all.map(conflict => conflict.message()))
+  }
+
   io.with_stdout(add => reports.members(rollout, add)) catch e {
     fail Failure.write_failed("the output is incomplete: {e.unquoted()}")
   }

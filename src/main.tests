@@ -11,10 +11,12 @@ import server/scenarios { CommandResult, run_command, start_command, write_file 
 //   bob         3         3                  *
 //   cleo       40        78          *               *
 //   dev        70        14                  *       *
+//   eli        31        91                  *       *
 //   hana       31        63
+//   jo         22        78          *       *       *
 const testers_csv = """
   id,status
-  ann,existing
+  ann,protected
   bob,existing
   cleo,existing
   dev,existing
@@ -55,15 +57,18 @@ test "members lists each trial's testers at each stage" with scenarios {
   with_tool(() => {
     expect run_command("members plan testers") == printed([
       "stage,trial,tester",
+      "pilot,dark-mode,ann",
       "pilot,dark-mode,bob",
       "pilot,tabs,bob",
+      "pilot,sidebar,ann",
       "pilot,sidebar,hana",
+      "wide,dark-mode,ann",
       "wide,dark-mode,bob",
       "wide,dark-mode,cleo",
       "wide,dark-mode,hana",
-      "wide,tabs,ann",
       "wide,tabs,bob",
       "wide,tabs,dev",
+      "wide,sidebar,ann",
       "wide,sidebar,cleo",
       "wide,sidebar,hana",
     ])
@@ -76,6 +81,16 @@ test "a plan whose exclusive trials would meet is refused" with scenarios {
     expect run_command("members plan testers") == refused([
       "at the stage wide, tabs and sidebar are exclusive but would share slots: "
         + "a trial can only outgrow its weight into the slots of trials that are at 0%",
+    ])
+  })
+}
+
+test "a plan that a protected tester can't keep is refused, with each conflict" with scenarios {
+  with_tool(() => {
+    write_file("testers", "id,status\nann,protected\ndev,protected\neli,existing\njo,protected\n")
+    expect run_command("members plan testers") == refused([
+      "dev is protected, and has both tabs and sidebar today, which the plan makes exclusive",
+      "jo is protected, and has both tabs and sidebar today, which the plan makes exclusive",
     ])
   })
 }

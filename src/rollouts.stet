@@ -17,6 +17,14 @@ fn is_complete(go: OldModule, plan: Plan, people: [Tester]) -> Bool {
     and go.answers.all(answers => answers.size == people.size)
 }
 
+// A protected tester whose old group has two trials that the plan makes exclusive.
+pub data Conflict { tester: Text, first: Text, second: Text }
+pub data Conflicts { all: List<Conflict> }
+
+pub fn Conflict.message(self) -> Text {
+  "{@tester} is protected, and has both {@first} and {@second} today, which the plan makes exclusive"
+}
+
 pub fn apply(take plan: Plan, take people: List<Tester>) -> Rollout {
   ids = people.map(tester => tester.id)
   answers = plan.trials.map(trial => Legacy.have_feature(ids, trial.name, trial.old_percent))
@@ -26,7 +34,25 @@ pub fn apply(take plan: Plan, take people: List<Tester>) -> Rollout {
 fn Rollout.new(take plan: Plan, take people: List<Tester>, take go: OldModule) -> Rollout {
   require is_complete(go, plan, people)
 
+  conflicts = find_conflicts(plan, people, go)
+  if not conflicts.is_empty() { fail Conflicts { all: conflicts } }
   Rollout { plan, testers: people, go }
+}
+
+fn find_conflicts(plan: Plan, people: [Tester], go: OldModule) -> List<Conflict> {
+  var conflicts = List<Conflict>()
+  for a, first in plan.trials {
+    for b, second in plan.trials {
+      if a > b or not plan.are_exclusive(a, b) { continue }
+      for tester, person in people {
+        if person.status == :protected and go.answers[a][tester] and go.answers[b][tester] {
+          conflicts.push(Conflict { tester: person.id, first: first.name, second: second.name })
+        }
+      }
+    }
+  }
+
+  conflicts
 }
 
 // Whether the trial is in the tester's old group.
@@ -40,5 +66,11 @@ pub fn Rollout.had(self, tester: Size, trial: Size) -> Bool {
 pub fn Rollout.has(self, tester: Size, trial: Size, stage: Size) -> Bool {
   require tester < @testers.size and trial < @plan.trials.size and stage < @plan.stages.size
 
+  if @testers[tester].status == :protected { return @had(tester, trial) }
+  @is_selected(tester, trial, stage)
+}
+
+// What the slots say, before any protection.
+fn Rollout.is_selected(self, tester: Size, trial: Size, stage: Size) -> Bool {
   @plan.selects(@go.checksums[tester], trial, stage)
 }
