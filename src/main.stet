@@ -1,4 +1,4 @@
-// betagroups COMMAND PLAN TESTERS
+// betagroups COMMAND PLAN TESTERS [--out FILE]
 //
 // Checks a rollout plan against a list of testers, and writes one report about it.
 import cli
@@ -8,22 +8,24 @@ import json
 import system
 import ./plans { Plan }
 import ./reports
-import ./rollouts
+import ./rollouts { Rollout }
 import ./testers { Tester }
 
 // Assigns testers to trials, and shows what a rollout plan would change.
 data Options { command: Command }
 
 type Command =
-  | members(Inputs)  // list who is in each trial at each stage
+  | members(Files)     // list who is in each trial at each stage
+  | exceptions(Files)  // list what keeps protected testers in their old groups
 
-data Inputs {
+data Files {
   plan: cli.File,     // the rollout plan, in JSON
   testers: cli.File,  // a CSV file with the columns id and status
+  out: cli.File?,     // save the report here instead of printing it
 }
 
 Options is cli.Cli { command as "COMMAND" }
-Inputs is cli.Cli { plan as "PLAN", testers as "TESTERS" }
+Files is cli.Cli { plan as "PLAN", testers as "TESTERS", out as "-o --out FILE" }
 
 // The ways that a run can fail. Each one holds what to tell the user.
 type Failure = refused(reasons: List<Text>) | bad_input(Text) | write_failed(Text)
@@ -50,16 +52,35 @@ fn read_testers(file: cli.File) -> List<Tester> {
   }
 }
 
-fn run(options: Options) {
-  :members(inputs) = options.command
-  plan = read_plan(inputs.plan)
-  people = read_testers(inputs.testers)
-  rollout = rollouts.apply(plan, people) catch conflicts {
+fn read_rollout(files: Files) -> Rollout {
+  plan = read_plan(files.plan)
+  people = read_testers(files.testers)
+  rollouts.apply(plan, people) catch conflicts {
     fail Failure.refused(conflicts.all.map(conflict => conflict.message()))
   }
+}
 
-  io.with_stdout(add => reports.members(rollout, add)) catch e {
-    fail Failure.write_failed("the output is incomplete: {e.unquoted()}")
+// Nothing is written until the whole plan has been accepted.
+fn write_report(files: Files, report: fn(Rollout, fn([u8]) fails io.Error) fails io.Error) {
+  rollout = read_rollout(files)
+  {
+    if overwrites_an_input(files) { fail Failure.bad_input("--out names one of the inputs") }
+    io.save_or_print(files.out?.path(), add => report(rollout, add))
+  } catch io.Error(error) {
+    fail Failure.write_failed("couldn't write the output: {error.unquoted()}")
+  }
+}
+
+fn overwrites_an_input(files: Files) -> Bool {
+  out = files.out else return false
+  io.is_same_file(out.path(), files.plan.path())
+    or io.is_same_file(out.path(), files.testers.path())
+}
+
+fn run(options: Options) {
+  match options.command {
+    :members(files) => write_report(files, reports.members)
+    :exceptions(files) => write_report(files, reports.exceptions)
   }
 }
 

@@ -1,6 +1,8 @@
 // These tests run the real main, and the real Go module, on a simulated machine.
 import tasks
-import server/scenarios { CommandResult, run_command, start_command, write_file }
+import server/scenarios {
+  CommandResult, check_all_or_nothing, read_file, run_command, start_command, write_file,
+}
 
 // The answers in these tests were worked out from this table, which was made in Python. A star
 // marks a trial that the old module gave the tester.
@@ -72,6 +74,54 @@ test "members lists each trial's testers at each stage" with scenarios {
       "wide,sidebar,cleo",
       "wide,sidebar,hana",
     ])
+  })
+}
+
+// Ann's slots never give her dark-mode or sidebar, and give her tabs at the second stage.
+const exceptions_csv = """
+  stage,trial,tester,exception
+  pilot,dark-mode,ann,include
+  pilot,sidebar,ann,include
+  wide,dark-mode,ann,include
+  wide,tabs,ann,exclude
+  wide,sidebar,ann,include
+
+  """
+
+test "exceptions are printed or saved" with scenarios {
+  with_tool(() => {
+    expect run_command("exceptions plan testers") == CommandResult { stdout: exceptions_csv }
+    expect run_command("exceptions plan testers --out saved") == CommandResult {}
+    expect read_file("saved") == exceptions_csv
+  })
+}
+
+test "whatever fails, the saved exceptions are the old ones or the new ones" with scenarios {
+  with_tool(() => {
+    write_file("saved", "the last plan's")
+    check_all_or_nothing("exceptions plan testers --out saved")
+  })
+}
+
+test "a refused plan leaves the saved exceptions alone" with scenarios {
+  with_tool(() => {
+    write_file("saved", "the last plan's")
+    write_file("testers", "id,status\ndev,protected\n")
+    expect run_command("exceptions plan testers --out saved").exit_code == 1
+    expect read_file("saved") == "the last plan's"
+  })
+}
+
+test "an input isn't overwritten, and output that can't be saved is reported" with scenarios {
+  with_tool(() => {
+    for input in ["plan", "./testers"] {
+      expect run_command("exceptions plan testers --out {input}")
+        == failed(2, "--out names one of the inputs")
+    }
+
+    expect read_file("plan") == plan_json and read_file("testers") == testers_csv
+    expect run_command("exceptions plan testers --out nowhere/saved")
+      == failed(3, "couldn't write the output: nowhere/saved: no such file or folder")
   })
 }
 

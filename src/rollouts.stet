@@ -74,3 +74,14 @@ pub fn Rollout.has(self, tester: Size, trial: Size, stage: Size) -> Bool {
 fn Rollout.is_selected(self, tester: Size, trial: Size, stage: Size) -> Bool {
   @plan.selects(@go.checksums[tester], trial, stage)
 }
+
+pub type Exception = include | exclude
+
+// What has to override the slots, so that a protected tester keeps their old group.
+pub fn Rollout.exception(self, tester: Size, trial: Size, stage: Size) -> Exception? {
+  require tester < @testers.size and trial < @plan.trials.size and stage < @plan.stages.size
+
+  is_member = @has(tester, trial, stage)
+  if is_member == @is_selected(tester, trial, stage) { return none }
+  if is_member { :include } else { :exclude }
+}

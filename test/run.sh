@@ -24,6 +24,11 @@ printf 'stage,trial,tester\npilot,dark-mode,bob\n' > expected
 expect_exit 0 "$PROGRAM" members plan testers
 diff expected out
 
+printf 'id,status\nann,protected\n' > testers
+printf 'stage,trial,tester,exception\npilot,dark-mode,ann,include\n' > expected
+expect_exit 0 "$PROGRAM" exceptions plan testers --out saved
+diff expected saved
+
 expect_exit 2 "$PROGRAM" members plan missing
 expect_text err 'no such file or folder'
 
