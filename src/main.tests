@@ -77,6 +77,24 @@ test "members lists each trial's testers at each stage" with scenarios {
   })
 }
 
+test "changes lists who joins and who leaves, starting from the old module" with scenarios {
+  with_tool(() => {
+    expect run_command("changes plan testers") == printed([
+      "stage,trial,tester,change",
+      "pilot,dark-mode,bob,joins",
+      "pilot,dark-mode,cleo,leaves",
+      "pilot,tabs,dev,leaves",
+      "pilot,sidebar,cleo,leaves",
+      "pilot,sidebar,dev,leaves",
+      "pilot,sidebar,hana,joins",
+      "wide,dark-mode,cleo,joins",
+      "wide,dark-mode,hana,joins",
+      "wide,tabs,dev,joins",
+      "wide,sidebar,cleo,joins",
+    ])
+  })
+}
+
 // Ann's slots never give her dark-mode or sidebar, and give her tabs at the second stage.
 const exceptions_csv = """
   stage,trial,tester,exception

@@ -1,11 +1,18 @@
 // What each command prints.
 import csv
 import io
+import ./comparison
 import ./rollouts { Rollout }
 
 pub fn members(rollout: Rollout, add: fn([u8]) fails io.Error) {
   write_csv(rollout, [], add, (tester, trial, stage) => {
     if rollout.has(tester, trial, stage) { [] } else { none }
+  })
+}
+
+pub fn changes(rollout: Rollout, add: fn([u8]) fails io.Error) {
+  write_csv(rollout, ["change"], add, (tester, trial, stage) => {
+    [(try comparison.change(rollout, tester, trial, stage)).name]
   })
 }
 
