@@ -14,3 +14,43 @@ pub fn change(rollout: Rollout, tester: Size, trial: Size, stage: Size) -> Chang
     else => none
   }
 }
+
+// How many testers are in a trial at one stage, how many have just joined or left it, and how many
+// need an exception.
+pub data Tally { members: Int, joined: Int, left: Int, exceptions: Int }
+
+pub fn tally(rollout: Rollout, trial: Size, stage: Size) -> Tally {
+  Tally {
+    members: count_testers(rollout, tester => rollout.has(tester, trial, stage)),
+    joined: count_testers(rollout, tester => change(rollout, tester, trial, stage) == :joins),
+    left: count_testers(rollout, tester => change(rollout, tester, trial, stage) == :leaves),
+    exceptions: count_testers(
+      rollout,
+      tester => rollout.exception(tester, trial, stage) is not none,
+    ),
+  }
+}
+
+pub fn old_size(rollout: Rollout, trial: Size) -> Int {
+  count_testers(rollout, tester => rollout.had(tester, trial))
+}
+
+// How many testers join or leave at least one trial at this stage.
+pub fn count_changed(rollout: Rollout, stage: Size) -> Int {
+  count_testers(rollout, tester => {
+    for trial in 0..rollout.plan.trials.size {
+      if change(rollout, tester, trial, stage) is not none { return true }
+    }
+
+    false
+  })
+}
+
+fn count_testers(rollout: Rollout, matches: fn(Size) -> Bool) -> Int {
+  var count = 0
+  for tester in 0..rollout.testers.size {
+    if matches(tester) { count += 1 }
+  }
+
+  count
+}

@@ -15,6 +15,7 @@ import ./testers { Tester }
 data Options { command: Command }
 
 type Command =
+  | compare(Files)     // show each group's size, from the old module to the last stage
   | changes(Files)     // list who joins or leaves each trial at each stage
   | members(Files)     // list who is in each trial at each stage
   | exceptions(Files)  // list what keeps protected testers in their old groups
@@ -80,6 +81,7 @@ fn overwrites_an_input(files: Files) -> Bool {
 
 fn run(options: Options) {
   match options.command {
+    :compare(files) => write_report(files, reports.compare)
     :changes(files) => write_report(files, reports.changes)
     :members(files) => write_report(files, reports.members)
     :exceptions(files) => write_report(files, reports.exceptions)

@@ -77,6 +77,39 @@ test "members lists each trial's testers at each stage" with scenarios {
   })
 }
 
+test "compare shows each group's size from the old module on" with scenarios {
+  with_tool(() => {
+    expect run_command("compare plan testers") == printed([
+      "5 testers: 1 new, 3 existing, 1 protected",
+      "",
+      "trial      stage  planned  actual  members  joined  left  exceptions",
+      "dark-mode  (old)      20%   50.0%        2",
+      "dark-mode  pilot      20%   40.0%        2       1     1           1",
+      "dark-mode  wide       50%   80.0%        4       2     0           1",
+      "tabs       (old)      10%   50.0%        2",
+      "tabs       pilot      10%   20.0%        1       0     1           0",
+      "tabs       wide       40%   40.0%        2       1     0           1",
+      "sidebar    (old)      10%   75.0%        3",
+      "sidebar    pilot      10%   40.0%        2       1     2           1",
+      "sidebar    wide       30%   60.0%        3       1     0           1",
+      "",
+      "stage  testers who change groups",
+      "pilot                          4",
+      "wide                           3",
+    ])
+  })
+}
+
+test "with no testers, there are no shares to show" with scenarios {
+  with_tool(() => {
+    write_file("testers", "id,status\n")
+    expect run_command("compare plan testers").stdout.lines()[3..5] == [
+      "dark-mode  (old)      20%       -        0",
+      "dark-mode  pilot      20%       -        0       0     0           0",
+    ]
+  })
+}
+
 test "changes lists who joins and who leaves, starting from the old module" with scenarios {
   with_tool(() => {
     expect run_command("changes plan testers") == printed([

@@ -128,12 +128,6 @@ fn first_repeat(names: [Name]) -> Name? {
   none
 }
 
-pub fn Plan.percent(self, trial: Size, stage: Size) -> Percent {
-  require trial < @trials.size and stage < @stages.size
-
-  @trials[trial].percents[stage]
-}
-
 pub fn Plan.are_exclusive(self, a: Size, b: Size) -> Bool {
   require a < @trials.size and b < @trials.size
 

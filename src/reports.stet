@@ -1,8 +1,68 @@
 // What each command prints.
 import csv
 import io
+import unicode
 import ./comparison
 import ./rollouts { Rollout }
+import ./testers { Status }
+
+pub fn compare(rollout: Rollout, add: fn([u8]) fails io.Error) {
+  add("{headcount(rollout)}\n\n{size_table(rollout)}\n{stage_table(rollout)}")
+}
+
+fn headcount(rollout: Rollout) -> Text {
+  counts = Status.all.map(status => {
+    "{rollout.testers.count(tester => tester.status == status)} {status.name}"
+  })
+
+  "{rollout.testers.size.with_noun("tester", "testers")}: {counts.join(", ")}"
+}
+
+fn size_table(rollout: Rollout) -> Text {
+  // The old module never saw the new testers, so its shares leave them out.
+  old_total = rollout.testers.count(tester => tester.status != :new)
+  var rows: List<List<Text>> = [
+    ["trial", "stage", "planned", "actual", "members", "joined", "left", "exceptions"],
+  ]
+  for trial, details in rollout.plan.trials {
+    old_size = comparison.old_size(rollout, trial)
+    rows.push([
+      details.name,
+      "(old)",
+      "{details.old_percent}%",
+      share(old_size, old_total),
+      "{old_size}",
+    ])
+    for stage, stage_name in rollout.plan.stages {
+      tally = comparison.tally(rollout, trial, stage)
+      rows.push([
+        details.name,
+        stage_name,
+        "{details.percents[stage]}%",
+        share(tally.members, rollout.testers.size),
+        "{tally.members}",
+        "{tally.joined}",
+        "{tally.left}",
+        "{tally.exceptions}",
+      ])
+    }
+  }
+
+  unicode.format_table(rows, [:left, :left, :right, :right, :right, :right, :right, :right])
+}
+
+fn stage_table(rollout: Rollout) -> Text {
+  var rows: List<List<Text>> = [["stage", "testers who change groups"]]
+  for stage, name in rollout.plan.stages {
+    rows.push([name, "{comparison.count_changed(rollout, stage)}"])
+  }
+
+  unicode.format_table(rows, [:left, :right])
+}
+
+fn share(part: Int, whole: Int) -> Text {
+  if whole == 0 { "-" } else { "{(100.0 * F64(part) / F64(whole)).to_fixed(1)}%" }
+}
 
 pub fn members(rollout: Rollout, add: fn([u8]) fails io.Error) {
   write_csv(rollout, [], add, (tester, trial, stage) => {
