@@ -80,7 +80,7 @@ test "members lists each trial's testers at each stage" with scenarios {
 test "compare shows each group's size from the old module on" with scenarios {
   with_tool(() => {
     expect run_command("compare plan testers") == printed([
-      "5 testers: 1 new, 3 existing, 1 protected",
+      "testers: 1 new, 3 existing, 1 protected",
       "",
       "trial      stage  planned  actual  members  joined  left  exceptions",
       "dark-mode  (old)      20%   50.0%        2",

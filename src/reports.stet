@@ -15,7 +15,7 @@ fn headcount(rollout: Rollout) -> Text {
     "{rollout.testers.count(tester => tester.status == status)} {status.name}"
   })
 
-  "{rollout.testers.size.with_noun("tester", "testers")}: {counts.join(", ")}"
+  "testers: {counts.join(", ")}"
 }
 
 fn size_table(rollout: Rollout) -> Text {

@@ -1,0 +1,41 @@
+#!/bin/sh
+# Runs each command of the built program, $PROGRAM, on a million testers.
+set -eu
+
+awk 'BEGIN {
+  print "id,status"
+  for (n = 0; n < 1000000; n++) print "tester-" n "," (n % 1000 ? "existing" : "protected")
+}' > testers
+cat > plan <<'END'
+{
+  "stages": ["pilot", "wide", "final"],
+  "trials": [
+    {"name": "dark-mode", "old_percent": 20, "percents": [20, 50, 90]},
+    {"name": "tabs", "old_percent": 10, "percents": [10, 60, 100]},
+    {"name": "sidebar", "old_percent": 0, "percents": [5, 40, 0]}
+  ],
+  "exclusive": [
+    {"name": "layout", "trials": [{"name": "tabs", "weight": 60}, {"name": "sidebar", "weight": 40}]}
+  ]
+}
+END
+for command in compare changes members exceptions; do
+  "$PROGRAM" "$command" plan testers --out "$command"
+done
+
+# The old 20% was nearly 60%. Every new group is within 0.3 points of its plan.
+awk '$1 == "dark-mode" && $2 == "(old)" && $4 + 0 > 50 { found = 1 } END { exit !found }' compare
+test "$(awk 'NF == 8 && $3 ~ /%/ && ($3 - $4) ^ 2 < 0.09' compare | wc -l)" -eq 9
+
+# Each column of the comparison adds up to the number of rows in its list.
+total() { awk -v column="$1" 'NF == 8 && $3 ~ /%/ { sum += $column } END { print sum }' compare; }
+test "$(total 5)" -eq "$(grep -c ,tester- members)"
+test "$(total 6)" -eq "$(grep -c ',joins$' changes)"
+test "$(total 7)" -eq "$(grep -c ',leaves$' changes)"
+test "$(total 8)" -eq "$(grep -c ,tester- exceptions)"
+
+# After the move from the old module, people only leave the trial that was lowered.
+test "$(grep ',leaves$' changes | grep -vc -e '^pilot,' -e '^final,sidebar,')" -eq 0
+
+# Nobody has both of the exclusive trials at one stage.
+test -z "$(grep -E ',(tabs|sidebar),' members | cut -d, -f1,3 | LC_ALL=C sort | uniq -d)"
