@@ -21,7 +21,12 @@ pub type Plan {
   places: List<Place>,
 }
   claim @places.size == @trials.size
-  claim every trial in @trials { trial.percents.size == @stages.size }
+  claim has_every_percent(@trials, @stages)
+  claim every at, trial in @trials { @places[at] == place_of(trial.name, @exclusive) }
+
+spec fn has_every_percent(trials: [Trial], stages: [Name]) -> Bool {
+  every trial in trials { trial.percents.size == stages.size }
+}
 
 pub type Mistake =
   | repeated_stage(name: Text)
@@ -48,7 +53,8 @@ pub fn Mistake.message(self) -> Text {
 pub data Overlap { stage: Text, first: Text, second: Text }
 
 pub fn Overlap.message(self) -> Text {
-  "at the stage {@stage}, {@first} and {@second} are exclusive but would share slots: a trial can only outgrow its weight into the slots of trials that are at 0%"
+  "at the stage {@stage}, {@first} and {@second} are exclusive but would share slots: "
+    + "a trial can only outgrow its weight into the slots of trials that are at 0%"
 }
 
 pub fn parse(source: [u8]) -> Plan { Plan(json.decode_strict<Draft>(source)) }
@@ -73,6 +79,8 @@ pub fn Plan.new(draft: Draft) -> Plan {
 }
 
 fn check_trials(draft: Draft) {
+  claim if succeeds { has_every_percent(draft.trials, draft.stages) }
+
   if first_repeat(draft.stages) is some(name) { fail Mistake.repeated_stage(name) }
   if first_repeat(draft.trials.map(trial => trial.name)) is some(name) {
     fail Mistake.repeated_trial(name)
@@ -140,4 +148,28 @@ pub fn Plan.selects(self, checksum: i32, trial: Size, stage: Size) -> Bool {
 
   place = @places[trial]
   span(@trials[trial], place, stage).has(slots.slot_of(checksum, place.seed))
+}
+
+// Whether this is the same trial in two plans, or in one plan twice, with the same exclusive sets
+// and a percentage that's no lower in the second. Anything else may differ.
+pub spec fn is_raised(before: Plan, after: Plan, trial: (Size, Size), stage: (Size, Size)) -> Bool {
+  trial.0 < before.trials.size
+    and stage.0 < before.stages.size
+    and trial.1 < after.trials.size
+    and stage.1 < after.stages.size
+    and before.exclusive == after.exclusive
+    and before.trials[trial.0].name == after.trials[trial.1].name
+    and before.trials[trial.0].percents[stage.0] <= after.trials[trial.1].percents[stage.1]
+}
+
+pub proof fn raising_keeps_every_checksum(
+  before: Plan,
+  after: Plan,
+  trial: (Size, Size),
+  stage: (Size, Size),
+  checksum: i32,
+) {
+  require is_raised(before, after, trial, stage)
+
+  claim if before.selects(checksum, trial.0, stage.0) { after.selects(checksum, trial.1, stage.1) }
 }

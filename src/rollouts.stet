@@ -85,3 +85,29 @@ pub fn Rollout.exception(self, tester: Size, trial: Size, stage: Size) -> Except
   if is_member == @is_selected(tester, trial, stage) { return none }
   if is_member { :include } else { :exclude }
 }
+
+// **Raising a percentage takes the trial from nobody,** at a later stage or in an edited plan. The
+// tester and their old group have to be the same in both.
+pub proof fn raising_takes_nothing_away(
+  before: Rollout,
+  after: Rollout,
+  tester: (Size, Size),
+  trial: (Size, Size),
+  stage: (Size, Size),
+) {
+  require plans.is_raised(before.plan, after.plan, trial, stage)
+  require tester.0 < before.testers.size and tester.1 < after.testers.size
+  require before.testers[tester.0] == after.testers[tester.1]
+  require before.go.checksums[tester.0] == after.go.checksums[tester.1]
+  require before.had(tester.0, trial.0) == after.had(tester.1, trial.1)
+
+  claim if before.has(tester.0, trial.0, stage.0) { after.has(tester.1, trial.1, stage.1) }
+
+  plans.raising_keeps_every_checksum(
+    before.plan,
+    after.plan,
+    trial,
+    stage,
+    before.go.checksums[tester.0],
+  )
+}
