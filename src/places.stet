@@ -13,15 +13,23 @@ pub data Share { name: Name, weight: Weight }
 pub data ExclusiveSet { name: Name, trials: List<Share> }
   where trials.sum(share => share.weight) <= slot_count, "the weights add up to more than 100"
 
-pub fn ExclusiveSet.lists(self, trial: Str) -> Bool { @trials.any(share => share.name == trial) }
+pub fn ExclusiveSet.lists(self, trial: Str) -> Bool {
+  claim result == any share in @trials { share.name == trial }
+
+  @trials.any(share => share.name == trial)
+}
 
 // The position of the trial's set, if it has one, the seed of its ring, and its first slot.
 pub data Place { set: Size?, seed: u64, first: Slot }
 
 pub fn Place.is_in_set_with(self, other: Place) -> Bool { @set is not none and @set == other.set }
 
+pub fn set_of(trial: Str, sets: [ExclusiveSet]) -> Size? {
+  sets.find_where(set => set.lists(trial))
+}
+
 pub fn place_of(trial: Str, sets: [ExclusiveSet]) -> Place {
-  position = sets.find_where(set => set.lists(trial))
+  position = set_of(trial, sets)
     else return Place { set: none, seed: slots.seed_for(trial), first: 0 }
   set = sets[position]
   Place { set: position, seed: slots.seed_for(set.name), first: set.first_slot(trial) }

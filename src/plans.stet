@@ -23,9 +23,30 @@ pub type Plan {
   claim @places.size == @trials.size
   claim has_every_percent(@trials, @stages)
   claim every at, trial in @trials { @places[at] == place_of(trial.name, @exclusive) }
+  claim is_each_in_one_set(@exclusive)
+  claim are_rivals_apart(@trials, @places, @stages.size)
 
 spec fn has_every_percent(trials: [Trial], stages: [Name]) -> Bool {
   every trial in trials { trial.percents.size == stages.size }
+}
+
+spec fn is_each_in_one_set(sets: [ExclusiveSet]) -> Bool {
+  every position, set in sets {
+    every share in set.trials { places.set_of(share.name, sets) == position }
+  }
+}
+
+spec fn are_rivals_apart(trials: [Trial], trial_places: [Place], stage_count: Size) -> Bool {
+  every a in 0..trials.size {
+    every b in 0..trials.size {
+      if a != b and trial_places[a].is_in_set_with(trial_places[b]) {
+        every stage in 0..stage_count {
+          not span(trials[a], trial_places[a], stage)
+            .overlaps(span(trials[b], trial_places[b], stage))
+        }
+      }
+    }
+  }
 }
 
 pub type Mistake =
@@ -92,24 +113,35 @@ fn check_trials(draft: Draft) {
 }
 
 fn check_sets(draft: Draft) {
+  claim if succeeds { is_each_in_one_set(draft.exclusive) }
+
   if first_repeat(draft.exclusive.map(set => set.name)) is some(name) {
     fail Mistake.repeated_set(name)
   }
 
-  listed = draft.exclusive.flat_map(set => set.trials.map(share => share.name))
-  if first_repeat(listed) is some(name) { fail Mistake.listed_twice(name) }
-
   names = Set.of(draft.trials.map(trial => trial.name))
-  for set in draft.exclusive {
+  for position, set in draft.exclusive {
     // A name chooses a ring, so the set would be sharing one with that trial.
     if names.has(set.name) and not set.lists(set.name) { fail Mistake.borrowed_name(set.name) }
+    if first_repeat(set.trials.map(share => share.name)) is some(name) {
+      fail Mistake.listed_twice(name)
+    }
+
     for share in set.trials {
+      if places.set_of(share.name, draft.exclusive) != position {
+        fail Mistake.listed_twice(share.name)
+      }
+
       if not names.has(share.name) { fail Mistake.unknown_trial(set.name, share.name) }
     }
   }
 }
 
 fn check_overlaps(draft: Draft, trial_places: [Place]) {
+  require trial_places.size == draft.trials.size
+  proved require has_every_percent(draft.trials, draft.stages)
+  claim succeeds == are_rivals_apart(draft.trials, trial_places, draft.stages.size)
+
   for a, first in draft.trials {
     for b, second in draft.trials {
       if a == b or not trial_places[a].is_in_set_with(trial_places[b]) { continue }
@@ -138,6 +170,9 @@ fn first_repeat(names: [Name]) -> Name? {
 
 pub fn Plan.are_exclusive(self, a: Size, b: Size) -> Bool {
   require a < @trials.size and b < @trials.size
+  claim result
+    == (a != b
+      and any set in @exclusive { set.lists(@trials[a].name) and set.lists(@trials[b].name) })
 
   a != b and @places[a].is_in_set_with(@places[b])
 }
@@ -148,6 +183,19 @@ pub fn Plan.selects(self, checksum: i32, trial: Size, stage: Size) -> Bool {
 
   place = @places[trial]
   span(@trials[trial], place, stage).has(slots.slot_of(checksum, place.seed))
+}
+
+pub proof fn rivals_select_different_checksums(
+  plan: Plan,
+  a: Size,
+  b: Size,
+  stage: Size,
+  checksum: i32,
+) {
+  require a < plan.trials.size and b < plan.trials.size and stage < plan.stages.size
+  require plan.are_exclusive(a, b)
+
+  claim not (plan.selects(checksum, a, stage) and plan.selects(checksum, b, stage))
 }
 
 // Whether this is the same trial in two plans, or in one plan twice, with the same exclusive sets

@@ -1,6 +1,7 @@
 // A plan applied to a list of testers: who was in each trial, and who is in it at each stage.
 // Testers, trials and stages are named by their positions.
 import ./legacy { Legacy }
+import ./places { ExclusiveSet }
 import ./plans { Plan }
 import ./testers { Tester }
 
@@ -10,11 +11,24 @@ data OldModule { checksums: List<i32>, answers: List<List<Bool>> }
 
 pub type Rollout { pub readonly plan: Plan, pub readonly testers: List<Tester>, go: OldModule }
   claim is_complete(@go, @plan, @testers)
+  claim has_no_conflict(@plan, @testers, @go)
 
 fn is_complete(go: OldModule, plan: Plan, people: [Tester]) -> Bool {
   go.checksums.size == people.size
     and go.answers.size == plan.trials.size
     and go.answers.all(answers => answers.size == people.size)
+}
+
+spec fn has_no_conflict(plan: Plan, people: [Tester], go: OldModule) -> Bool {
+  every a in 0..plan.trials.size {
+    every b in 0..plan.trials.size {
+      if a < b and plan.are_exclusive(a, b) {
+        every tester, person in people {
+          not (person.status == :protected and go.answers[a][tester] and go.answers[b][tester])
+        }
+      }
+    }
+  }
 }
 
 // A protected tester whose old group has two trials that the plan makes exclusive.
@@ -33,6 +47,7 @@ pub fn apply(take plan: Plan, take people: List<Tester>) -> Rollout {
 
 fn Rollout.new(take plan: Plan, take people: List<Tester>, take go: OldModule) -> Rollout {
   require is_complete(go, plan, people)
+  claim succeeds == old has_no_conflict(plan, people, go)
 
   conflicts = find_conflicts(plan, people, go)
   if not conflicts.is_empty() { fail Conflicts { all: conflicts } }
@@ -40,6 +55,9 @@ fn Rollout.new(take plan: Plan, take people: List<Tester>, take go: OldModule) -
 }
 
 fn find_conflicts(plan: Plan, people: [Tester], go: OldModule) -> List<Conflict> {
+  require is_complete(go, plan, people)
+  claim result.is_empty() == has_no_conflict(plan, people, go)
+
   var conflicts = List<Conflict>()
   for a, first in plan.trials {
     for b, second in plan.trials {
@@ -110,4 +128,23 @@ pub proof fn raising_takes_nothing_away(
     stage,
     before.go.checksums[tester.0],
   )
+}
+
+// **Nobody is in two trials that one exclusive set lists,** whether they're protected or not.
+pub proof fn nobody_is_in_two_exclusive_trials(
+  rollout: Rollout,
+  set: ExclusiveSet,
+  tester: Size,
+  a: Size,
+  b: Size,
+  stage: Size,
+) {
+  require tester < rollout.testers.size and stage < rollout.plan.stages.size
+  require a < rollout.plan.trials.size and b < rollout.plan.trials.size and a != b
+  require rollout.plan.exclusive.has(set)
+  require set.lists(rollout.plan.trials[a].name) and set.lists(rollout.plan.trials[b].name)
+
+  claim not (rollout.has(tester, a, stage) and rollout.has(tester, b, stage))
+
+  plans.rivals_select_different_checksums(rollout.plan, a, b, stage, rollout.go.checksums[tester])
 }

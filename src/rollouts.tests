@@ -1,4 +1,4 @@
-import ./places { ExclusiveSet, Share }
+import ./places { Share }
 import ./plans { Draft, Trial }
 import ./slots { Percent }
 
