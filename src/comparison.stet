@@ -8,6 +8,23 @@ fn had_before(rollout: Rollout, tester: Size, trial: Size, stage: Size) -> Bool 
 }
 
 pub fn change(rollout: Rollout, tester: Size, trial: Size, stage: Size) -> Change? {
+  // **A change is reported just when it happens,** and in the right direction.
+  spec was_in = if stage > 0 {
+    rollout.has(tester, trial, stage - 1)
+  } else {
+    rollout.had(tester, trial)
+  }
+
+  spec is_in = rollout.has(tester, trial, stage)
+  claim (result == :joins) == (is_in and not was_in)
+  claim (result == :leaves) == (was_in and not is_in)
+
+  // What must never happen, whatever the rule above says.
+  claim if rollout.testers[tester].status == :protected { result is none }
+  claim if result == :leaves and stage > 0 {
+    rollout.plan.trials[trial].percents[stage] < rollout.plan.trials[trial].percents[stage - 1]
+  }
+
   match (had_before(rollout, tester, trial, stage), rollout.has(tester, trial, stage)) {
     (false, true) => :joins
     (true, false) => :leaves

@@ -155,6 +155,8 @@ fn check_overlaps(draft: Draft, trial_places: [Place]) {
 }
 
 fn span(trial: Trial, place: Place, stage: Size) -> Span {
+  require stage < trial.percents.size
+
   Span { first: place.first, size: trial.percents[stage] }
 }
 

@@ -48,6 +48,9 @@ pub fn apply(take plan: Plan, take people: List<Tester>) -> Rollout {
 fn Rollout.new(take plan: Plan, take people: List<Tester>, take go: OldModule) -> Rollout {
   require is_complete(go, plan, people)
   claim succeeds == old has_no_conflict(plan, people, go)
+  claim if succeeds {
+    result.plan == old plan and result.testers == old people and result.go == old go
+  }
 
   conflicts = find_conflicts(plan, people, go)
   if not conflicts.is_empty() { fail Conflicts { all: conflicts } }
@@ -76,6 +79,7 @@ fn find_conflicts(plan: Plan, people: [Tester], go: OldModule) -> List<Conflict>
 // Whether the trial is in the tester's old group.
 pub fn Rollout.had(self, tester: Size, trial: Size) -> Bool {
   require tester < @testers.size and trial < @plan.trials.size
+  claim result == if @testers[tester].status == :new { false } else { @go.answers[trial][tester] }
 
   @testers[tester].status != :new and @go.answers[trial][tester]
 }
@@ -83,6 +87,14 @@ pub fn Rollout.had(self, tester: Size, trial: Size) -> Bool {
 // Whether the tester is in the trial at this stage.
 pub fn Rollout.has(self, tester: Size, trial: Size, stage: Size) -> Bool {
   require tester < @testers.size and trial < @plan.trials.size and stage < @plan.stages.size
+
+  // **A protected tester keeps their old group,** and anyone else follows the slots.
+  claim result
+    == if @testers[tester].status == :protected {
+      @go.answers[trial][tester]
+    } else {
+      @plan.selects(@go.checksums[tester], trial, stage)
+    }
 
   if @testers[tester].status == :protected { return @had(tester, trial) }
   @is_selected(tester, trial, stage)
@@ -98,6 +110,14 @@ pub type Exception = include | exclude
 // What has to override the slots, so that a protected tester keeps their old group.
 pub fn Rollout.exception(self, tester: Size, trial: Size, stage: Size) -> Exception? {
   require tester < @testers.size and trial < @plan.trials.size and stage < @plan.stages.size
+
+  // **The exceptions are just what's needed.** Only a protected tester has one, and only where the
+  // slots disagree with the old module.
+  spec is_protected = @testers[tester].status == :protected
+  spec was_in = @go.answers[trial][tester]
+  spec is_in_slots = @plan.selects(@go.checksums[tester], trial, stage)
+  claim (result == :include) == (is_protected and was_in and not is_in_slots)
+  claim (result == :exclude) == (is_protected and not was_in and is_in_slots)
 
   is_member = @has(tester, trial, stage)
   if is_member == @is_selected(tester, trial, stage) { return none }
