@@ -187,19 +187,6 @@ pub fn Plan.selects(self, checksum: i32, trial: Size, stage: Size) -> Bool {
   span(@trials[trial], place, stage).has(slots.slot_of(checksum, place.seed))
 }
 
-pub proof fn rivals_select_different_checksums(
-  plan: Plan,
-  a: Size,
-  b: Size,
-  stage: Size,
-  checksum: i32,
-) {
-  require a < plan.trials.size and b < plan.trials.size and stage < plan.stages.size
-  require plan.are_exclusive(a, b)
-
-  claim not (plan.selects(checksum, a, stage) and plan.selects(checksum, b, stage))
-}
-
 // Whether this is the same trial in two plans, or in one plan twice, with the same exclusive sets
 // and a percentage that's no lower in the second. Anything else may differ.
 pub spec fn is_raised(before: Plan, after: Plan, trial: (Size, Size), stage: (Size, Size)) -> Bool {
@@ -210,16 +197,4 @@ pub spec fn is_raised(before: Plan, after: Plan, trial: (Size, Size), stage: (Si
     and before.exclusive == after.exclusive
     and before.trials[trial.0].name == after.trials[trial.1].name
     and before.trials[trial.0].percents[stage.0] <= after.trials[trial.1].percents[stage.1]
-}
-
-pub proof fn raising_keeps_every_checksum(
-  before: Plan,
-  after: Plan,
-  trial: (Size, Size),
-  stage: (Size, Size),
-  checksum: i32,
-) {
-  require is_raised(before, after, trial, stage)
-
-  claim if before.selects(checksum, trial.0, stage.0) { after.selects(checksum, trial.1, stage.1) }
 }

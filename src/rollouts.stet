@@ -140,14 +140,6 @@ pub proof fn raising_takes_nothing_away(
   require before.had(tester.0, trial.0) == after.had(tester.1, trial.1)
 
   claim if before.has(tester.0, trial.0, stage.0) { after.has(tester.1, trial.1, stage.1) }
-
-  plans.raising_keeps_every_checksum(
-    before.plan,
-    after.plan,
-    trial,
-    stage,
-    before.go.checksums[tester.0],
-  )
 }
 
 // **Nobody is in two trials that one exclusive set lists,** whether they're protected or not.
@@ -165,6 +157,4 @@ pub proof fn nobody_is_in_two_exclusive_trials(
   require set.lists(rollout.plan.trials[a].name) and set.lists(rollout.plan.trials[b].name)
 
   claim not (rollout.has(tester, a, stage) and rollout.has(tester, b, stage))
-
-  plans.rivals_select_different_checksums(rollout.plan, a, b, stage, rollout.go.checksums[tester])
 }
