@@ -19,3 +19,21 @@
 6. A trial at N% has N of the 100 slots, and the sign of a checksum favors nobody.
 
 ## Other rules
+- The plan is the only record of the old module's features. One that it leaves out is neither
+  compared nor protected, so list a retired trial with 0% at each stage. `old_percent` describes the
+  old module, and isn't updated as stages pass.
+- Percentages and weights are whole numbers, and a weight is at least 1. A percentage is a share of
+  all testers, even in an exclusive set. It may go down, and the testers who joined last leave first.
+- Protected testers don't use up a trial's percentage, so a group can be above or below its plan.
+- A trial can be in only one exclusive set. If A excludes B and B excludes C, put all three in one.
+- A set may have a trial's name only if it lists that trial. If that trial comes first, it keeps the
+  testers that it had by itself.
+- Two exclusive trials are a conflict for a protected tester who has both, even if one is at 0%.
+- A refusal names every protected tester's conflict, or else the first overlap of slots.
+- An unknown field in the plan is a mistake, and an extra column in the testers is ignored.
+- IDs and names are compared byte for byte, and can't be blank or repeated. IDs with the same
+  checksum, such as Aa and BB, always share their slots.
+- A new tester has no old group, so each trial that they get at the first stage counts as joining. The
+  old module's shares in `compare` leave them out.
+- CSV rows are ordered by stage, trial and tester, each as in its input.
+- `--out` can't name one of the inputs.

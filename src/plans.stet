@@ -188,7 +188,8 @@ pub fn Plan.selects(self, checksum: i32, trial: Size, stage: Size) -> Bool {
 }
 
 // Whether this is the same trial in two plans, or in one plan twice, with the same exclusive sets
-// and a percentage that's no lower in the second. Anything else may differ.
+// and a percentage that's no lower in the second. Anything else may differ. Each pair holds a
+// position in `before` and one in `after`.
 pub spec fn is_raised(before: Plan, after: Plan, trial: (Size, Size), stage: (Size, Size)) -> Bool {
   trial.0 < before.trials.size
     and stage.0 < before.stages.size

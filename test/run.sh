@@ -34,3 +34,10 @@ expect_text err 'no such file or folder'
 
 expect_exit 0 "$PROGRAM" --help
 expect_text out usage
+
+# The example in README.md is accepted, and is refused once Dev is protected.
+example="$(dirname "$0")/../example"
+expect_exit 0 "$PROGRAM" compare "$example/plan.json" "$example/testers.csv"
+sed 's/^dev,existing/dev,protected/' "$example/testers.csv" > testers
+expect_exit 1 "$PROGRAM" compare "$example/plan.json" testers
+expect_text err 'dev is protected, and has both tabs and sidebar today'
