@@ -1,6 +1,8 @@
 #!/usr/bin/env python3
 """Compares the built program, $PROGRAM, with a slow model written from README.md's rules."""
+import csv
 import hashlib
+import io
 import itertools
 import json
 import math
@@ -47,60 +49,130 @@ def ring_and_slots(plan, trial, stage):
 
 
 def rivals(plan):
-    trials = {trial["name"]: trial for trial in plan["trials"]}
-    for exclusive in plan["exclusive"]:
-        yield from itertools.combinations([trials[s["name"]] for s in exclusive["trials"]], 2)
+    """Yields each pair of exclusive trials, in the order of the plan's trials."""
+    sets = [{share["name"] for share in exclusive["trials"]} for exclusive in plan["exclusive"]]
+    for a, b in itertools.combinations(plan["trials"], 2):
+        if any({a["name"], b["name"]} <= names for names in sets):
+            yield a, b
 
 
-def model(plan, testers):
-    """Returns the rows of each CSV report, or the words of the refusal."""
+def overlaps(plan):
+    return [
+        f"at the stage {stage_name}, {a['name']} and {b['name']} are exclusive but would share "
+        "slots: a trial can only outgrow its weight into the slots of trials that are at 0%"
+        for a, b in rivals(plan)
+        for stage, stage_name in enumerate(plan["stages"])
+        if ring_and_slots(plan, a, stage)[1] & ring_and_slots(plan, b, stage)[1]
+    ]
+
+
+def conflicts(plan, testers):
+    return [
+        f"{tester} is protected, and has both {a['name']} and {b['name']} today, "
+        "which the plan makes exclusive"
+        for a, b in rivals(plan)
+        for both in [old_members(a, testers) & old_members(b, testers)]
+        for tester, status in testers.items()
+        if status == "protected" and tester in both
+    ]
+
+
+def groups(plan, testers, trial, stage):
+    """Returns a trial's members at a stage, and those whom the slots alone would give it."""
     protected = {tester for tester, status in testers.items() if status == "protected"}
-    old = {trial["name"]: old_members(trial, testers) for trial in plan["trials"]}
-    for (a, b), stage in itertools.product(rivals(plan), range(len(plan["stages"]))):
-        if ring_and_slots(plan, a, stage)[1] & ring_and_slots(plan, b, stage)[1]:
-            return "would share slots"
-    if any(old[a["name"]] & old[b["name"]] & protected for a, b in rivals(plan)):
-        return "is protected"
+    ring, slots = ring_and_slots(plan, trial, stage)
+    selected = {tester for tester in testers if slot(tester, ring) in slots}
+    return selected - protected | old_members(trial, testers) & protected, selected
 
-    reports = {"members": [], "changes": [], "exceptions": []}
+
+def csv_reports(plan, testers):
+    """Returns the rows of each CSV report, in order."""
+    columns = ["stage", "trial", "tester"]
+    members, changes, exceptions = [columns], [columns + ["change"]], [columns + ["exception"]]
+    for stage, stage_name in enumerate(plan["stages"]):
+        for trial in plan["trials"]:
+            now, selected = groups(plan, testers, trial, stage)
+            old = old_members(trial, testers)
+            before = groups(plan, testers, trial, stage - 1)[0] if stage > 0 else old
+            for tester in testers:
+                row = [stage_name, trial["name"], tester]
+                if tester in now:
+                    members.append(row)
+                if tester in now ^ before:
+                    changes.append(row + ["joins" if tester in now else "leaves"])
+                if tester in now ^ selected:
+                    exceptions.append(row + ["include" if tester in now else "exclude"])
+    return {"members": members, "changes": changes, "exceptions": exceptions}
+
+
+def percentage(part, whole):
+    """To one decimal place, with a tie rounded up."""
+    if whole == 0:
+        return "-"
+    tenths = (2000 * part + whole) // (2 * whole)
+    return f"{tenths // 10}.{tenths % 10}%"
+
+
+def comparison(plan, testers, reports):
+    """Returns the lines of `compare`, unpadded. Its figures are counted from the CSV rows."""
+    count = Counter(testers.values())
+    lines = [
+        f"testers: {count['new']} new, {count['existing']} existing, {count['protected']} protected",
+        "",
+        "trial stage planned actual members joined left exceptions",
+    ]
     for trial in plan["trials"]:
-        before = old[trial["name"]]
-        for stage, stage_name in enumerate(plan["stages"]):
-            ring, slots = ring_and_slots(plan, trial, stage)
-            selected = {tester for tester in testers if slot(tester, ring) in slots}
-            members = selected - protected | old[trial["name"]] & protected
-            for report, people, ending in [
-                ("members", members, ""),
-                ("changes", members - before, ",joins"),
-                ("changes", before - members, ",leaves"),
-                ("exceptions", members - selected, ",include"),
-                ("exceptions", selected - members, ",exclude"),
-            ]:
-                reports[report] += [f"{stage_name},{trial['name']},{p}{ending}" for p in people]
-            before = members
-    return reports
+        name, old = trial["name"], len(old_members(trial, testers))
+        actual = percentage(old, count["existing"] + count["protected"])
+        lines.append(f"{name} (old) {trial['old_percent']}% {actual} {old}")
+        for stage, percent in zip(plan["stages"], trial["percents"]):
+            members, changes, exceptions = (
+                [row[-1] for row in reports[command][1:] if row[:2] == [stage, name]]
+                for command in ["members", "changes", "exceptions"]
+            )
+            lines.append(
+                f"{name} {stage} {percent}% {percentage(len(members), len(testers))} {len(members)} "
+                f"{changes.count('joins')} {changes.count('leaves')} {len(exceptions)}"
+            )
+
+    lines += ["", "stage testers who change groups"]
+    for stage in plan["stages"]:
+        changed = {row[2] for row in reports["changes"][1:] if row[0] == stage}
+        lines.append(f"{stage} {len(changed)}")
+    return lines
 
 
 def run(command):
     arguments = [os.environ["PROGRAM"], command, "plan.json", "testers.csv"]
-    return subprocess.run(arguments, capture_output=True, text=True)
+    result = subprocess.run(arguments, capture_output=True)
+    return result.returncode, result.stdout.decode(), result.stderr.decode()
+
+
+def report(command):
+    exit_code, stdout, stderr = run(command)
+    assert (exit_code, stderr) == (0, ""), (command, exit_code, stderr)
+    return stdout
 
 
 def check(plan, testers):
+    """Runs every command, and returns which way the plan went."""
     with open("plan.json", "w") as file:
         json.dump(plan, file)
-    with open("testers.csv", "w", encoding="utf-8") as file:
-        file.write("id,status\n" + "".join(f"{t},{status}\n" for t, status in testers.items()))
+    with open("testers.csv", "w", encoding="utf-8", newline="") as file:
+        csv.writer(file, lineterminator="\n").writerows([("id", "status"), *testers.items()])
 
-    expected = model(plan, testers)
-    if isinstance(expected, str):
-        result = run("exceptions")
-        assert (result.returncode, result.stdout) == (1, "") and expected in result.stderr, plan
-        return expected
-    for command, rows in expected.items():
-        result = run(command)
-        assert result.returncode == 0, (plan, result.stderr)
-        assert sorted(result.stdout.splitlines()[1:]) == sorted(rows), (command, plan)
+    reasons = overlaps(plan)[:1] or conflicts(plan, testers)
+    if reasons:
+        stderr = "".join(f"betagroups: {line}\n" for line in reasons + ["the plan is refused"])
+        for command in ["compare", "changes", "members", "exceptions"]:
+            assert run(command) == (1, "", stderr), (command, plan, testers)
+        return "overlap" if overlaps(plan) else "conflict"
+
+    reports = csv_reports(plan, testers)
+    for command, rows in reports.items():
+        assert list(csv.reader(io.StringIO(report(command)))) == rows, (command, plan, testers)
+    lines = [" ".join(line.split()) for line in report("compare").splitlines()]
+    assert lines == comparison(plan, testers, reports), (plan, testers)
     return "accepted"
 
 
