@@ -198,6 +198,50 @@ def random_testers(rng):
     return {tester: rng.choice(statuses) for tester in ids}
 
 
+# Some need quotes in CSV, some differ only in case or spacing, and Aa and BB share a checksum.
+ODD_NAMES = ["Aa", "BB", "aa", "a a", "a,b", 'a"b', "=1", "0", "zoë", "new", "stage", "a@5"]
+
+
+def odd_plan(rng):
+    """Has any weights, empty sets, sets named after a trial, and percentages at their limits."""
+    stages = rng.sample(ODD_NAMES, rng.randint(1, 4))
+    names = rng.sample(ODD_NAMES, rng.randint(0, 7))
+    unplaced, sets, weights = rng.sample(names, len(names)), [], {}
+    for number in range(rng.randint(0, 3)):
+        size = rng.randint(0, 4)
+        listed, unplaced = unplaced[:size], unplaced[size:]
+        ends = sorted(rng.sample(range(1, 101), len(listed)))
+        if listed and rng.random() < 0.5:
+            ends[-1] = 100
+        weights.update(zip(listed, (end - start for start, end in zip([0] + ends, ends))))
+        shares = [{"name": name, "weight": weights[name]} for name in listed]
+        sets.append({"name": rng.choice(listed[:2] + [f"set-{number}"]), "trials": shares})
+
+    def percent(name):
+        weight = weights.get(name, 99)
+        usual = [0, 0, weight, weight, rng.randint(0, weight)]
+        return rng.choice(usual * 4 + [min(weight + 1, 100), 100])
+
+    trials = [
+        {
+            "name": name,
+            "old_percent": rng.choice([0, 1, 100, rng.randint(0, 100)]),
+            "percents": [percent(name) for _ in stages],
+        }
+        for name in names
+    ]
+    return {"stages": stages, "trials": trials, "exclusive": sets}
+
+
+def odd_testers(rng):
+    """May be empty, or lack a status. An ID may have spaces around it."""
+    statuses = rng.sample(["new", "existing", "protected"], rng.randint(1, 3))
+    ids = ODD_NAMES + [" Aa", "Aa ", "polygenelubricants"] + [f"t{n}" for n in range(200)]
+    ids = rng.sample(ids, rng.choice([0, 1, 16, len(ids)]))
+    return {tester: rng.choice(statuses) for tester in ids}
+
+
 rng = random.Random(1)
-outcomes = Counter(check(random_plan(rng), random_testers(rng)) for _ in range(300))
-assert len(outcomes) == 3 and min(outcomes.values()) >= 20, outcomes
+for make_plan, make_testers in [(random_plan, random_testers), (odd_plan, odd_testers)]:
+    outcomes = Counter(check(make_plan(rng), make_testers(rng)) for _ in range(300))
+    assert len(outcomes) == 3 and min(outcomes.values()) >= 20, outcomes
