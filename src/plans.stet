@@ -13,6 +13,30 @@ pub data Draft { stages: Stages, trials: List<Trial>, exclusive: List<ExclusiveS
 
 pub Draft is Json
 
+// The rules for a draft, apart from those on overlaps.
+spec fn has_valid_trials(draft: Draft) -> Bool {
+  has_no_repeat(draft.stages)
+    and has_no_repeat(draft.trials.map(trial => trial.name))
+    and has_every_percent(draft.trials, draft.stages)
+}
+
+spec fn has_valid_sets(draft: Draft) -> Bool {
+  has_no_repeat(draft.exclusive.map(set => set.name)) and every position, set in draft.exclusive {
+    (set.lists(set.name) or not has_trial(draft, set.name))
+      and has_no_repeat(set.trials.map(share => share.name))
+      and every share in set.trials {
+        has_trial(draft, share.name)
+          and every earlier in 0..position { not draft.exclusive[earlier].lists(share.name) }
+      }
+  }
+}
+
+spec fn has_no_repeat(names: [Name]) -> Bool {
+  every a in 0..names.size {
+    every b in 0..a { names[a] != names[b] }
+  }
+}
+
 // A draft that has been checked. Other modules name its trials and stages by their positions.
 pub type Plan {
   pub readonly stages: Stages,
@@ -58,6 +82,40 @@ pub type Mistake =
   | listed_twice(trial: Text)
   | borrowed_name(set: Text)
 
+// Whether the draft really has this mistake.
+spec fn has_mistake(draft: Draft, mistake: Mistake) -> Bool {
+  match mistake {
+    :repeated_stage(name) => is_repeated(name, draft.stages)
+    :repeated_trial(name) => is_repeated(name, draft.trials.map(trial => trial.name))
+    :wrong_percent_count(name) => any trial in draft.trials {
+      trial.name == name and trial.percents.size != draft.stages.size
+    }
+    :repeated_set(name) => is_repeated(name, draft.exclusive.map(set => set.name))
+    :unknown_trial(name, trial) => not has_trial(draft, trial)
+      and any set in draft.exclusive { set.name == name and set.lists(trial) }
+    :listed_twice(trial) => is_listed_twice(trial, draft.exclusive)
+    :borrowed_name(name) => has_trial(draft, name)
+      and any set in draft.exclusive { set.name == name and not set.lists(name) }
+  }
+}
+
+spec fn has_trial(draft: Draft, name: Str) -> Bool {
+  any trial in draft.trials { trial.name == name }
+}
+
+spec fn is_repeated(name: Str, names: [Name]) -> Bool {
+  any a in 0..names.size {
+    any b in 0..a { names[a] == name and names[b] == name }
+  }
+}
+
+spec fn is_listed_twice(trial: Str, sets: [ExclusiveSet]) -> Bool {
+  any a, set in sets {
+    is_repeated(trial, set.trials.map(share => share.name))
+      or any b in 0..a { set.lists(trial) and sets[b].lists(trial) }
+  }
+}
+
 pub fn Mistake.message(self) -> Text {
   match self {
     :repeated_stage(name) => "two stages are named {name}"
@@ -81,6 +139,10 @@ pub fn Overlap.message(self) -> Text {
 pub fn parse(source: [u8]) -> Plan { Plan(json.decode_strict<Draft>(source)) }
 
 pub fn Plan.new(draft: Draft) -> Plan {
+  // **A mistake is reported just when there is one,** and it's one that the draft has.
+  claim (fails Mistake(_)) == not (has_valid_trials(draft) and has_valid_sets(draft))
+  claim if fails Mistake(mistake) { has_mistake(draft, mistake) }
+
   claim if succeeds {
     result.stages == draft.stages
       and result.trials == draft.trials
@@ -100,7 +162,8 @@ pub fn Plan.new(draft: Draft) -> Plan {
 }
 
 fn check_trials(draft: Draft) {
-  claim if succeeds { has_every_percent(draft.trials, draft.stages) }
+  claim succeeds == has_valid_trials(draft)
+  claim if fails mistake { has_mistake(draft, mistake) }
 
   if first_repeat(draft.stages) is some(name) { fail Mistake.repeated_stage(name) }
   if first_repeat(draft.trials.map(trial => trial.name)) is some(name) {
@@ -113,6 +176,8 @@ fn check_trials(draft: Draft) {
 }
 
 fn check_sets(draft: Draft) {
+  claim succeeds == has_valid_sets(draft)
+  claim if fails mistake { has_mistake(draft, mistake) }
   claim if succeeds { is_each_in_one_set(draft.exclusive) }
 
   if first_repeat(draft.exclusive.map(set => set.name)) is some(name) {
@@ -161,8 +226,17 @@ fn span(trial: Trial, place: Place, stage: Size) -> Span {
 }
 
 fn first_repeat(names: [Name]) -> Name? {
+  claim (result is none) == has_no_repeat(names)
+  claim if result is some(name) { is_repeated(name, names) }
+
   var seen = Set<Name>()
-  for name in names {
+  for at, name in names {
+    invariant every other: Name {
+      seen.has(other) == any earlier in 0..at { names[earlier] == other }
+    }
+
+    invariant has_no_repeat(names[..at])
+
     if seen.has(name) { return name }
     seen.add(name)
   }
