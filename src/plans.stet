@@ -23,7 +23,7 @@ spec fn has_valid_trials(draft: Draft) -> Bool {
 spec fn has_valid_sets(draft: Draft) -> Bool {
   has_no_repeat(draft.exclusive.map(set => set.name)) and every position, set in draft.exclusive {
     (set.lists(set.name) or not has_trial(draft, set.name))
-      and has_no_repeat(set.trials.map(share => share.name))
+      and set.lists_each_once()
       and every share in set.trials {
         has_trial(draft, share.name)
           and every earlier in 0..position { not draft.exclusive[earlier].lists(share.name) }
@@ -48,6 +48,7 @@ pub type Plan {
   claim has_every_percent(@trials, @stages)
   claim every at, trial in @trials { @places[at] == place_of(trial.name, @exclusive) }
   claim is_each_in_one_set(@exclusive)
+  claim every set in @exclusive { set.lists_each_once() }
   claim are_rivals_apart(@trials, @places, @stages.size)
 
 spec fn has_every_percent(trials: [Trial], stages: [Name]) -> Bool {
@@ -257,7 +258,32 @@ pub fn Plan.are_exclusive(self, a: Size, b: Size) -> Bool {
 pub fn Plan.selects(self, checksum: i32, trial: Size, stage: Size) -> Bool {
   require trial < @trials.size and stage < @stages.size
 
+  // **A trial at N% picks the testers in N slots.** By itself, it has the first N on the ring of
+  // its own name. In a set, it has N on the set's ring, after the weights that are listed before
+  // it.
+  spec name = @trials[trial].name
+  spec percent = @trials[trial].percents[stage]
+  claim if not any set in @exclusive { set.lists(name) } {
+    result == (slots.slot_of(checksum, slots.seed_for(name)) < percent)
+  }
+
+  claim every set in @exclusive {
+    if set.lists(name) {
+      result == set.gives(name, percent, slots.slot_of(checksum, slots.seed_for(set.name)))
+    }
+  }
+
   place = @places[trial]
+  if place.set is some(position) {
+    proof places.a_place_follows_the_weights(
+      name,
+      @exclusive,
+      position,
+      percent,
+      slots.slot_of(checksum, place.seed),
+    )
+  }
+
   span(@trials[trial], place, stage).has(slots.slot_of(checksum, place.seed))
 }
 

@@ -21,13 +21,34 @@ pub fn slot_of(checksum: i32, seed: u64) -> Slot {
   Int((bits ^ (bits >> 31)) % slot_count)
 }
 
+// Whether the slot is one of the `count` slots from `first` on, going round the ring.
+pub spec fn is_among(slot: Int, first: Int, count: Int) -> Bool {
+  first <= slot < first + count or slot + 100 < first + count
+}
+
 // The slots that a trial fills. After slot 99 comes slot 0.
 pub data Span { first: Slot, size: Percent }
 
 pub fn Span.has(self, slot: Slot) -> Bool {
-  claim result == (@first <= slot < @first + @size or slot + slot_count < @first + @size)
+  claim result == is_among(slot, @first, @size)
 
   (slot - @first).floor_mod(slot_count) < @size
+}
+
+// **A trial at N% has N of the 100 slots,** wherever it starts.
+pub proof fn each_percent_is_one_slot(first: Slot, percent: Percent) {
+  claim range_list(0, 100).count(slot => is_among(slot, first, percent)) == percent
+
+  count_so_far(first, percent, 100)
+}
+
+proof fn count_so_far(first: Slot, percent: Percent, end: Int) {
+  require 0 <= end <= 100
+  decreases end
+  claim range_list(0, end).count(slot => is_among(slot, first, percent))
+    == min(max(end - first, 0), percent) + min(max(first + percent - 100, 0), end)
+
+  if end > 0 { count_so_far(first, percent, end - 1) }
 }
 
 pub proof fn a_larger_span_keeps_every_slot(before: Span, after: Span, slot: Slot) {
