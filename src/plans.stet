@@ -1,7 +1,9 @@
 // A rollout plan: its stages, its trials, and the slots that each trial fills at each stage.
+part proofs/plans
+
 import json { Json }
 import ./places { ExclusiveSet, Name, Place, place_of }
-import ./slots { Percent, Span }
+import ./slots { Percent, Slot, Span }
 
 pub type Stages = List<Name> where not it.is_empty(), "needs at least one stage"
 
@@ -132,6 +134,39 @@ pub fn Mistake.message(self) -> Text {
 // Two exclusive trials that would fill the same slot.
 pub data Overlap { stage: Text, first: Text, second: Text }
 
+// Whether a set would give some slot to both of these trials.
+spec fn would_share_a_slot(sets: [ExclusiveSet], a: Trial, b: Trial, stage: Int) -> Bool {
+  0 <= stage < min(a.percents.size, b.percents.size) and any set in sets {
+    any slot: Slot {
+      set.gives(a.name, a.percents[stage], slot) and set.gives(b.name, b.percents[stage], slot)
+    }
+  }
+}
+
+spec fn has_overlap(draft: Draft, overlap: Overlap) -> Bool {
+  any a, first in draft.trials {
+    any b, second in draft.trials {
+      any stage, name in draft.stages {
+        a != b
+          and overlap.stage == name
+          and overlap.first == first.name
+          and overlap.second == second.name
+          and would_share_a_slot(draft.exclusive, first, second, stage)
+      }
+    }
+  }
+}
+
+spec fn has_no_overlap(draft: Draft) -> Bool {
+  every a, first in draft.trials {
+    every b, second in draft.trials {
+      every stage in 0..draft.stages.size {
+        a == b or not would_share_a_slot(draft.exclusive, first, second, stage)
+      }
+    }
+  }
+}
+
 pub fn Overlap.message(self) -> Text {
   "at the stage {@stage}, {@first} and {@second} are exclusive but would share slots: "
     + "a trial can only outgrow its weight into the slots of trials that are at 0%"
@@ -140,6 +175,12 @@ pub fn Overlap.message(self) -> Text {
 pub fn parse(source: [u8]) -> Plan { Plan(json.decode_strict<Draft>(source)) }
 
 pub fn Plan.new(draft: Draft) -> Plan {
+  // **Every valid plan is accepted,** and no other.
+  claim succeeds == (has_valid_trials(draft) and has_valid_sets(draft) and has_no_overlap(draft))
+
+  // **The overlap that a refusal names is real.**
+  claim if fails Overlap(overlap) { has_overlap(draft, overlap) }
+
   // **A mistake is reported just when there is one,** and it's one that the draft has.
   claim (fails Mistake(_)) == not (has_valid_trials(draft) and has_valid_sets(draft))
   claim if fails Mistake(mistake) { has_mistake(draft, mistake) }
@@ -153,12 +194,38 @@ pub fn Plan.new(draft: Draft) -> Plan {
   check_trials(draft)
   check_sets(draft)
   trial_places = draft.trials.map(trial => place_of(trial.name, draft.exclusive))
+  proof rivals_are_apart_unless_they_overlap(draft, trial_places)
   check_overlaps(draft, trial_places)
   Plan {
     stages: draft.stages,
     trials: draft.trials,
     exclusive: draft.exclusive,
     places: trial_places,
+  }
+}
+
+// **A plan that keeps each trial within its weight has no overlap.**
+pub proof fn trials_within_their_weights_never_overlap(draft: Draft) {
+  require has_valid_trials(draft)
+  require every set in draft.exclusive {
+    every share in set.trials {
+      every trial in draft.trials {
+        if trial.name == share.name {
+          every percent in trial.percents { percent <= share.weight }
+        }
+      }
+    }
+  }
+
+  claim has_no_overlap(draft)
+
+  prove every set in draft.exclusive {
+    every a, share in set.trials {
+      every b in a + 1..=set.trials.size {
+        0 <= set.weight_before(a)
+          and set.weight_before(a) + share.weight <= set.weight_before(b) <= 100
+      }
+    }
   }
 }
 
@@ -206,13 +273,16 @@ fn check_sets(draft: Draft) {
 fn check_overlaps(draft: Draft, trial_places: [Place]) {
   require trial_places.size == draft.trials.size
   proved require has_every_percent(draft.trials, draft.stages)
+  proved require is_placed(draft, trial_places)
   claim succeeds == are_rivals_apart(draft.trials, trial_places, draft.stages.size)
+  claim if fails overlap { has_overlap(draft, overlap) }
 
   for a, first in draft.trials {
     for b, second in draft.trials {
       if a == b or not trial_places[a].is_in_set_with(trial_places[b]) { continue }
       for stage, name in draft.stages {
         if span(first, trial_places[a], stage).overlaps(span(second, trial_places[b], stage)) {
+          proof spans_meet_as_the_weights_say(draft.exclusive, first, second, stage)
           fail Overlap { stage: name, first: first.name, second: second.name }
         }
       }
