@@ -81,3 +81,73 @@ pub proof fn a_place_follows_the_weights(
     prove every other, share in set.trials { (share.name == trial) == (other == at) }
   }
 }
+
+spec fn is_alone(trial: Str, sets: [ExclusiveSet]) -> Bool {
+  every set in sets { not set.lists(trial) }
+}
+
+// Whether the trial is on the ring of this name, and starts at this slot.
+pub spec fn starts_at(trial: Str, sets: [ExclusiveSet], ring: Str, first: Int) -> Bool {
+  (is_alone(trial, sets) and ring == trial and first == 0) or any set in sets {
+    any position, share in set.trials {
+      share.name == trial and ring == set.name and first == set.weight_before(position)
+    }
+  }
+}
+
+// Whether an edit to the sets leaves the trial on the same ring, with the same first slot.
+pub spec fn stays_in_place(trial: Str, before: [ExclusiveSet], after: [ExclusiveSet]) -> Bool {
+  any ring: Name {
+    any first: Int {
+      starts_at(trial, before, ring, first) and starts_at(trial, after, ring, first)
+    }
+  }
+}
+
+// **These edits leave a trial in place,** whatever else they do to the other sets.
+pub proof fn edits_that_leave_a_trial_in_place(
+  trial: Name,
+  before: [ExclusiveSet],
+  after: [ExclusiveSet],
+) {
+  // Leaving the sets as they are.
+  claim if before == after { stays_in_place(trial, before, after) }
+
+  // Leaving it out of every set.
+  claim if is_alone(trial, before) and is_alone(trial, after) {
+    stays_in_place(trial, before, after)
+  }
+
+  // Leaving its own set alone, or adding trials at the end of that.
+  claim every set in before {
+    every edited in after {
+      if set.lists(trial) and edited.name == set.name and set.trials.is_prefix_of(edited.trials) {
+        stays_in_place(trial, before, after)
+      }
+    }
+  } by {
+    if set.trials.find_where(share => share.name == trial) is some(position) {
+      prove set.trials[..position] == edited.trials[..position]
+      prove starts_at(trial, before, set.name, set.weight_before(position))
+      prove starts_at(trial, after, set.name, set.weight_before(position))
+    }
+  }
+
+  // Putting it first in a new set that has its name.
+  claim every set in after {
+    if is_alone(trial, before) and set.name == trial and set.trials.first()?.name == trial {
+      stays_in_place(trial, before, after)
+    }
+  } by {
+    prove set.weight_before(0) == 0
+    prove starts_at(trial, before, trial, 0) and starts_at(trial, after, trial, 0)
+  }
+
+  if before.first_where(set => set.lists(trial)) is some(set) {
+    if set.trials.find_where(share => share.name == trial) is some(position) {
+      prove starts_at(trial, before, set.name, set.weight_before(position))
+    }
+  } else {
+    prove starts_at(trial, before, trial, 0)
+  }
+}

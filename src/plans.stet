@@ -357,15 +357,47 @@ pub fn Plan.selects(self, checksum: i32, trial: Size, stage: Size) -> Bool {
   span(@trials[trial], place, stage).has(slots.slot_of(checksum, place.seed))
 }
 
-// Whether this is the same trial in two plans, or in one plan twice, with the same exclusive sets
-// and a percentage that's no lower in the second. Anything else may differ. Each pair holds a
-// position in `before` and one in `after`.
+// Whether this is the same trial in two plans, or in one plan twice, in the same place and with a
+// percentage that's no lower in the second. Anything else may differ. Each pair holds a position in
+// `before` and one in `after`.
 pub spec fn is_raised(before: Plan, after: Plan, trial: (Size, Size), stage: (Size, Size)) -> Bool {
   trial.0 < before.trials.size
     and stage.0 < before.stages.size
     and trial.1 < after.trials.size
     and stage.1 < after.stages.size
-    and before.exclusive == after.exclusive
     and before.trials[trial.0].name == after.trials[trial.1].name
+    and places.stays_in_place(before.trials[trial.0].name, before.exclusive, after.exclusive)
     and before.trials[trial.0].percents[stage.0] <= after.trials[trial.1].percents[stage.1]
+}
+
+// The slots take a raised trial from nobody, and give it to nobody new unless its percentage grew.
+pub proof fn raising_keeps_the_selected(
+  before: Plan,
+  after: Plan,
+  checksum: i32,
+  trial: (Size, Size),
+  stage: (Size, Size),
+) {
+  require is_raised(before, after, trial, stage)
+
+  spec was_in = before.selects(checksum, trial.0, stage.0)
+  spec is_in = after.selects(checksum, trial.1, stage.1)
+  claim if was_in { is_in }
+  claim if before.trials[trial.0].percents[stage.0] == after.trials[trial.1].percents[stage.1] {
+    was_in == is_in
+  }
+
+  spec name = before.trials[trial.0].name
+  prove every ring: Name {
+    every first: Int {
+      if places.starts_at(name, before.exclusive, ring, first)
+          and places.starts_at(name, after.exclusive, ring, first) {
+        before.places[trial.0].seed == after.places[trial.1].seed
+          and before.places[trial.0].first == after.places[trial.1].first
+      }
+    }
+  } by {
+    a_start_gives_the_place(before, trial.0, ring, first)
+    a_start_gives_the_place(after, trial.1, ring, first)
+  }
 }

@@ -139,7 +139,23 @@ pub proof fn raising_takes_nothing_away(
   require before.go.checksums[tester.0] == after.go.checksums[tester.1]
   require before.had(tester.0, trial.0) == after.had(tester.1, trial.1)
 
-  claim if before.has(tester.0, trial.0, stage.0) { after.has(tester.1, trial.1, stage.1) }
+  spec was_in = before.has(tester.0, trial.0, stage.0)
+  spec is_in = after.has(tester.1, trial.1, stage.1)
+  claim if was_in { is_in }
+
+  // **If its percentage is the same, nobody moves at all.**
+  claim if before.plan.trials[trial.0].percents[stage.0]
+      == after.plan.trials[trial.1].percents[stage.1] {
+    was_in == is_in
+  }
+
+  plans.raising_keeps_the_selected(
+    before.plan,
+    after.plan,
+    before.go.checksums[tester.0],
+    trial,
+    stage,
+  )
 }
 
 // **Nobody is in two trials that one exclusive set lists,** whether they're protected or not.

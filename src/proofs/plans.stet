@@ -49,3 +49,11 @@ proof fn rivals_are_apart_unless_they_overlap(draft: Draft, trial_places: [Place
     spans_meet_as_the_weights_say(draft.exclusive, first, second, stage)
   }
 }
+
+proof fn a_start_gives_the_place(plan: Plan, trial: Size, ring: Name, first: Int) {
+  require trial < plan.trials.size
+
+  claim if places.starts_at(plan.trials[trial].name, plan.exclusive, ring, first) {
+    plan.places[trial].seed == slots.seed_for(ring) and plan.places[trial].first == first
+  }
+}
