@@ -2,7 +2,7 @@
 // Testers, trials and stages are named by their positions.
 import ./legacy { Legacy }
 import ./places { ExclusiveSet }
-import ./plans { Plan }
+import ./plans { Plan, Trial }
 import ./testers { Tester }
 
 // What the Go module says. Both have an item for each tester, and `answers` has that for each
@@ -35,6 +35,72 @@ spec fn has_no_conflict(plan: Plan, people: [Tester], go: OldModule) -> Bool {
 pub data Conflict { tester: Text, first: Text, second: Text }
 pub data Conflicts { all: List<Conflict> }
 
+// Whether this tester is protected, and has both of these exclusive trials today.
+spec fn is_conflict(
+  plan: Plan,
+  people: [Tester],
+  go: OldModule,
+  tester: Size,
+  a: Size,
+  b: Size,
+) -> Bool {
+  require is_complete(go, plan, people)
+  require tester < people.size and a < plan.trials.size and b < plan.trials.size
+
+  plan.are_exclusive(a, b)
+    and people[tester].status == :protected
+    and go.answers[a][tester]
+    and go.answers[b][tester]
+}
+
+spec fn is_real(conflict: Conflict, plan: Plan, people: [Tester], go: OldModule) -> Bool {
+  require is_complete(go, plan, people)
+
+  any a, first in plan.trials {
+    any b, second in plan.trials {
+      any tester, person in people {
+        conflict.names(person, first, second) and is_conflict(plan, people, go, tester, a, b)
+      }
+    }
+  }
+}
+
+spec fn leaves_none_out(
+  conflicts: [Conflict],
+  plan: Plan,
+  people: [Tester],
+  go: OldModule,
+) -> Bool {
+  require is_complete(go, plan, people)
+
+  leaves_none_out_before((plan.trials.size, 0, 0), conflicts, plan, people, go)
+}
+
+// The same, as far as `end`, which holds the positions of two trials and a tester.
+spec fn leaves_none_out_before(
+  end: (Int, Int, Int),
+  conflicts: [Conflict],
+  plan: Plan,
+  people: [Tester],
+  go: OldModule,
+) -> Bool {
+  require is_complete(go, plan, people)
+
+  every a, first in plan.trials {
+    every b, second in plan.trials {
+      every tester, person in people {
+        if (a, b, tester) < end and a < b and is_conflict(plan, people, go, tester, a, b) {
+          any conflict in conflicts { conflict.names(person, first, second) }
+        }
+      }
+    }
+  }
+}
+
+spec fn Conflict.names(self, person: Tester, first: Trial, second: Trial) -> Bool {
+  @tester == person.id and @first == first.name and @second == second.name
+}
+
 pub fn Conflict.message(self) -> Text {
   "{@tester} is protected, and has both {@first} and {@second} today, which the plan makes exclusive"
 }
@@ -52,6 +118,12 @@ fn Rollout.new(take plan: Plan, take people: List<Tester>, take go: OldModule) -
     result.plan == old plan and result.testers == old people and result.go == old go
   }
 
+  // **A refusal names every conflict, and only real ones.**
+  claim if fails refusal { leaves_none_out(refusal.all, old plan, old people, old go) }
+  claim if fails refusal {
+    every conflict in refusal.all { is_real(conflict, old plan, old people, old go) }
+  }
+
   conflicts = find_conflicts(plan, people, go)
   if not conflicts.is_empty() { fail Conflicts { all: conflicts } }
   Rollout { plan, testers: people, go }
@@ -60,12 +132,20 @@ fn Rollout.new(take plan: Plan, take people: List<Tester>, take go: OldModule) -
 fn find_conflicts(plan: Plan, people: [Tester], go: OldModule) -> List<Conflict> {
   require is_complete(go, plan, people)
   claim result.is_empty() == has_no_conflict(plan, people, go)
+  claim leaves_none_out(result, plan, people, go)
+  claim every conflict in result { is_real(conflict, plan, people, go) }
 
   var conflicts = List<Conflict>()
   for a, first in plan.trials {
+    invariant leaves_none_out_before((a, 0, 0), conflicts, plan, people, go)
+
     for b, second in plan.trials {
+      invariant leaves_none_out_before((a, b, 0), conflicts, plan, people, go)
+
       if a > b or not plan.are_exclusive(a, b) { continue }
       for tester, person in people {
+        invariant leaves_none_out_before((a, b, tester), conflicts, plan, people, go)
+
         if person.status == :protected and go.answers[a][tester] and go.answers[b][tester] {
           conflicts.push(Conflict { tester: person.id, first: first.name, second: second.name })
         }

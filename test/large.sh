@@ -39,3 +39,18 @@ test "$(grep ',leaves$' changes | grep -vc -e '^pilot,' -e '^final,sidebar,')" -
 
 # Nobody has both of the exclusive trials at one stage.
 test -z "$(grep -E ',(tabs|sidebar),' members | cut -d, -f1,3 | LC_ALL=C sort | uniq -d)"
+
+# However many conflicts there are, a refusal names each one, in order.
+sed 's/,existing$/,protected/' testers > all-protected
+sed -E 's/"old_percent": [0-9]+/"old_percent": 100/' plan > all-had-both
+exit_code=0
+"$PROGRAM" exceptions all-had-both all-protected > out 2> refusal || exit_code=$?
+test "$exit_code" -eq 1
+test ! -s out
+awk -F, '
+  NR > 1 {
+    print "betagroups: " $1 " is protected, and has both tabs and sidebar today," \
+      " which the plan makes exclusive"
+  }
+  END { print "betagroups: the plan is refused" }
+' testers | cmp - refusal
