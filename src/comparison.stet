@@ -8,6 +8,10 @@ fn had_before(rollout: Rollout, tester: Size, trial: Size, stage: Size) -> Bool 
 }
 
 pub fn change(rollout: Rollout, tester: Size, trial: Size, stage: Size) -> Change? {
+  require tester < rollout.testers.size
+  require trial < rollout.plan.trials.size and stage < rollout.plan.stages.size
+  claim never panics
+
   // **A change is reported just when it happens,** and in the right direction.
   spec was_in = if stage > 0 {
     rollout.has(tester, trial, stage - 1)
@@ -37,6 +41,23 @@ pub fn change(rollout: Rollout, tester: Size, trial: Size, stage: Size) -> Chang
 pub data Tally { members: Int, joined: Int, left: Int, exceptions: Int }
 
 pub fn tally(rollout: Rollout, trial: Size, stage: Size) -> Tally {
+  require trial < rollout.plan.trials.size and stage < rollout.plan.stages.size
+
+  // **Each figure counts just the testers that it's about.**
+  spec testers = range_list(0, rollout.testers.size)
+  claim result.members == testers.count(tester => rollout.has(tester, trial, stage))
+  claim result.joined == testers.count(tester => change(rollout, tester, trial, stage) == :joins)
+  claim result.left == testers.count(tester => change(rollout, tester, trial, stage) == :leaves)
+  claim result.exceptions
+    == testers.count(tester => rollout.exception(tester, trial, stage) is not none)
+
+  // The figures add up: nobody comes or goes without being counted.
+  claim result.members - result.joined + result.left == testers.count(tester => if stage > 0 {
+    rollout.has(tester, trial, stage - 1)
+  } else {
+    rollout.had(tester, trial)
+  })
+
   Tally {
     members: count_testers(rollout, tester => rollout.has(tester, trial, stage)),
     joined: count_testers(rollout, tester => change(rollout, tester, trial, stage) == :joins),
@@ -49,23 +70,43 @@ pub fn tally(rollout: Rollout, trial: Size, stage: Size) -> Tally {
 }
 
 pub fn old_size(rollout: Rollout, trial: Size) -> Int {
+  require trial < rollout.plan.trials.size
+  claim result == range_list(0, rollout.testers.size).count(tester => rollout.had(tester, trial))
+
   count_testers(rollout, tester => rollout.had(tester, trial))
 }
 
 // How many testers join or leave at least one trial at this stage.
 pub fn count_changed(rollout: Rollout, stage: Size) -> Int {
-  count_testers(rollout, tester => {
-    for trial in 0..rollout.plan.trials.size {
-      if change(rollout, tester, trial, stage) is not none { return true }
-    }
+  require stage < rollout.plan.stages.size
 
-    false
-  })
+  // **A tester is counted once, however many of their trials change.**
+  claim result
+    == range_list(0, rollout.testers.size).count(tester => changes_groups(rollout, tester, stage))
+
+  count_testers(rollout, tester => changes_groups(rollout, tester, stage))
+}
+
+fn changes_groups(rollout: Rollout, tester: Size, stage: Size) -> Bool {
+  require tester < rollout.testers.size and stage < rollout.plan.stages.size
+  claim result == any trial in 0..rollout.plan.trials.size {
+    change(rollout, tester, trial, stage) is not none
+  }
+
+  for trial in 0..rollout.plan.trials.size {
+    if change(rollout, tester, trial, stage) is not none { return true }
+  }
+
+  false
 }
 
 fn count_testers(rollout: Rollout, matches: fn(Size) -> Bool) -> Int {
+  claim result == range_list(0, rollout.testers.size).count(tester => matches(tester))
+
   var count = 0
   for tester in 0..rollout.testers.size {
+    invariant count == range_list(0, tester).count(earlier => matches(earlier))
+
     if matches(tester) { count += 1 }
   }
 
