@@ -105,7 +105,35 @@ pub fn Conflict.message(self) -> Text {
   "{@tester} is protected, and has both {@first} and {@second} today, which the plan makes exclusive"
 }
 
+spec fn is_from_go(go: OldModule, plan: Plan, people: [Tester]) -> Bool {
+  ids = people.map(tester => tester.id)
+  (any Legacy.checksums(asked) returned checksums { asked == ids and checksums == go.checksums })
+    and go.answers.size == plan.trials.size
+    and every at, trial in plan.trials {
+      any Legacy.have_feature(asked, feature, percent) returned answers {
+        asked == ids
+          and feature == trial.name
+          and percent == trial.old_percent
+          and answers == go.answers[at]
+      }
+    }
+}
+
 pub fn apply(take plan: Plan, take people: List<Tester>) -> Rollout {
+  // **The old groups and the checksums are what Go answered,** for these testers and each trial's
+  // old percentage.
+  claim before Rollout.new(its_plan, its_people, go) {
+    its_plan == plan and its_people == people and is_from_go(go, plan, people)
+  }
+
+  claim if succeeds {
+    any Rollout.new returned rollout { rollout == result }
+  }
+
+  claim if fails conflicts {
+    any Rollout.new failed found { found == conflicts }
+  }
+
   ids = people.map(tester => tester.id)
   answers = plan.trials.map(trial => Legacy.have_feature(ids, trial.name, trial.old_percent))
   Rollout(plan, people, OldModule { checksums: Legacy.checksums(ids), answers })
