@@ -11,6 +11,11 @@ import ./reports
 import ./rollouts { Rollout }
 import ./testers { Tester }
 
+// **No report is printed or saved until the whole plan has been accepted.**
+claim before io.save_or_print(_, _) { rollouts.apply returned _ }
+claim never uses files except [files.read, io.save_or_print]
+claim never uses Stdout except [io.save_or_print, cli.read, cli.report]
+
 // Assigns testers to trials, and shows what a rollout plan would change.
 data Options { command: Command }
 
@@ -62,7 +67,6 @@ fn read_rollout(files: Files) -> Rollout {
   }
 }
 
-// Nothing is written until the whole plan has been accepted.
 fn write_report(files: Files, report: fn(Rollout, fn([u8]) fails io.Error) fails io.Error) {
   rollout = read_rollout(files)
   {
@@ -99,6 +103,9 @@ fn report_refusal(reasons: [Text]) -> u8 {
 }
 
 fn main() -> u8 {
+  // **A refusal never passes for success,** or for any other failure.
+  claim (result == 1) == (rollouts.apply failed _ or Plan.new failed plans.Overlap(_))
+
   options = cli.read<Options>("betagroups") catch e { return cli.report(e) }
   run(options) catch failure {
     return match failure {

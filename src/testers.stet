@@ -23,6 +23,9 @@ pub fn Mistake.message(self) -> Text {
 
 // IDs are kept exactly as they're written, since the checksum counts every byte.
 pub fn parse(text: Str) -> List<Tester> {
+  // Otherwise one person could be both protected and not, or be in two exclusive trials.
+  claim if succeeds { result.all_distinct(tester => tester.id) }
+
   var reader = csv.named_reader(text, ',')
   for column in csv.column_names<Tester>() {
     if not reader.names.has(column) { fail Mistake.missing_column(column) }
@@ -30,6 +33,9 @@ pub fn parse(text: Str) -> List<Tester> {
 
   var testers = List<Tester>(), seen = Set<Text>()
   while reader.next() {
+    invariant testers.all_distinct(earlier => earlier.id)
+    invariant every earlier in testers { seen.has(earlier.id) }
+
     tester = reader.decode<Tester>()
     if tester.id.is_blank() { fail Mistake.blank_id(reader.line) }
     if seen.has(tester.id) { fail Mistake.repeated_id(reader.line, tester.id) }
