@@ -196,6 +196,17 @@ test "a plan that a protected tester can't keep is refused, with each conflict" 
   })
 }
 
+test "an overlap is named ahead of a protected tester's conflict" with scenarios {
+  with_tool(() => {
+    write_file("plan", plan_json.replace("[10, 40]", "[61, 61]"))
+    write_file("testers", "id,status\ndev,protected\n")
+    expect run_command("members plan testers") == refused([
+      "at the stage pilot, tabs and sidebar are exclusive but would share slots: "
+        + "a trial can only outgrow its weight into the slots of trials that are at 0%",
+    ])
+  })
+}
+
 test "a mistake in an input is reported with its file" with scenarios {
   with_tool(() => {
     expect run_command("members x testers") == failed(2, "x: no such file or folder")
@@ -203,6 +214,82 @@ test "a mistake in an input is reported with its file" with scenarios {
     expect run_command("members x testers") == failed(2, "x: two stages are named a")
     write_file("x", "id,status\nann,new\nann,new\n")
     expect run_command("members plan x") == failed(2, "x: line 3: ann is listed twice")
+  })
+}
+
+test "each mistake in a plan is named" with scenarios {
+  (right, wrong, message) = each(
+    (`"dark-mode"`, `"tabs"`, "two trials are named tabs"),
+    ("[10, 40]", "[10]", "the trial tabs needs one percentage for each stage"),
+    (
+      `"exclusive": [`,
+      `"exclusive": [{"name": "layout", "trials": []},`,
+      "two exclusive sets are named layout",
+    ),
+    (
+      `"sidebar", "weight"`,
+      `"sidbar", "weight"`,
+      "the exclusive set layout lists sidbar, which isn't a trial",
+    ),
+    (
+      `"sidebar", "weight"`,
+      `"tabs", "weight"`,
+      "tabs is listed twice under exclusive, and can only be in one set",
+    ),
+    (
+      `"layout"`,
+      `"dark-mode"`,
+      "the exclusive set dark-mode has the name of a trial that isn't in it",
+    ),
+    // If either copy won, the other's exclusive sets would be lost.
+    (`"stages"`, `"exclusive": [], "stages"`, `"exclusive": appears twice`),
+  )
+  with_tool(() => {
+    write_file("plan", plan_json.replace(right, wrong))
+    expect run_command("members plan testers") == failed(2, "plan: {message}")
+  })
+}
+
+test "a file that could hide a tester's protection is turned down" with scenarios {
+  (source, message) = each(
+    ("id,state\ndev,protected\n", "the first line has no column named status"),
+    ("id,status,status\ndev,existing,protected\n", "two columns have the same name, on line 1"),
+    ("id,status\n ,protected\n", "line 2: the ID is blank"),
+    ("id,status\ndev\n", "a row has a different number of cells than the header, on line 2"),
+    ("id,status,note\nann,new,\"x\ndev,protected,y\n", "a quote isn't closed, on line 2"),
+    (
+      "id,status\ndev, protected\n",
+      "status: must be one of the allowed values (new, existing, protected), on line 2",
+    ),
+  )
+  with_tool(() => {
+    write_file("testers", source)
+    expect run_command("members plan testers") == failed(2, "testers: {message}")
+  })
+}
+
+test "a byte-order mark or a blank line hides no conflict" with scenarios {
+  with_tool(() => {
+    write_file("testers", "\u{feff}id,status\n\ndev,protected")
+    expect run_command("members plan testers") == refused([
+      "dev is protected, and has both tabs and sidebar today, which the plan makes exclusive",
+    ])
+  })
+}
+
+test "an ID with a line break is quoted in a report, and escaped in a refusal" with scenarios {
+  with_tool(() => {
+    write_file("testers", "id,status\n\"a\nb\",protected\n")
+    write_file(
+      "plan",
+      `{"stages": ["s"], "trials": [{"name": "x", "old_percent": 100, "percents": [0]}]}`,
+    )
+    expect run_command("members plan testers") == printed(["stage,trial,tester", "s,x,\"a\nb\""])
+
+    write_file("plan", plan_json.replace(`"old_percent": 10`, `"old_percent": 100`))
+    expect run_command("members plan testers") == refused([
+      `a\x0ab is protected, and has both tabs and sidebar today, which the plan makes exclusive`,
+    ])
   })
 }
 

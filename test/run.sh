@@ -29,6 +29,17 @@ printf 'stage,trial,tester,exception\npilot,dark-mode,ann,include\n' > expected
 expect_exit 0 "$PROGRAM" exceptions plan testers --out saved
 diff expected saved
 
+# An input isn't overwritten under another name.
+ln -s testers soft-link
+ln plan hard-link
+for link in soft-link hard-link; do
+  expect_exit 2 "$PROGRAM" exceptions plan testers --out "$link"
+  expect_text err '--out names one of the inputs'
+done
+
+expect_exit 2 "$PROGRAM" members plan
+expect_text err TESTERS
+
 expect_exit 2 "$PROGRAM" members plan missing
 expect_text err 'no such file or folder'
 
