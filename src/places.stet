@@ -75,11 +75,6 @@ pub proof fn a_place_follows_the_weights(
   spec place = place_of(trial, sets)
   claim place.seed == slots.seed_for(set.name)
   claim set.gives(trial, percent, slot) == slots.is_among(slot, place.first, percent)
-
-  if set.trials.find_where(share => share.name == trial) is some(at) {
-    prove place.first == set.weight_before(at)
-    prove every other, share in set.trials { (share.name == trial) == (other == at) }
-  }
 }
 
 spec fn is_alone(trial: Str, sets: [ExclusiveSet]) -> Bool {
@@ -128,7 +123,6 @@ pub proof fn edits_that_leave_a_trial_in_place(
   } by {
     if set.trials.find_where(share => share.name == trial) is some(position) {
       prove set.trials[..position] == edited.trials[..position]
-      prove starts_at(trial, before, set.name, set.weight_before(position))
       prove starts_at(trial, after, set.name, set.weight_before(position))
     }
   }
@@ -138,16 +132,12 @@ pub proof fn edits_that_leave_a_trial_in_place(
     if is_alone(trial, before) and set.name == trial and set.trials.first()?.name == trial {
       stays_in_place(trial, before, after)
     }
-  } by {
-    prove set.weight_before(0) == 0
-    prove starts_at(trial, before, trial, 0) and starts_at(trial, after, trial, 0)
   }
 
+  // If the sets are equal, this is where the trial starts in both.
   if before.first_where(set => set.lists(trial)) is some(set) {
     if set.trials.find_where(share => share.name == trial) is some(position) {
       prove starts_at(trial, before, set.name, set.weight_before(position))
     }
-  } else {
-    prove starts_at(trial, before, trial, 0)
   }
 }

@@ -219,6 +219,7 @@ pub proof fn trials_within_their_weights_never_overlap(draft: Draft) {
 
   claim has_no_overlap(draft)
 
+  // A trial's share ends before any later one starts, and none wraps round the ring.
   prove every set in draft.exclusive {
     every a, share in set.trials {
       every b in a + 1..=set.trials.size {
@@ -253,6 +254,10 @@ fn check_sets(draft: Draft) {
   }
 
   names = Set.of(draft.trials.map(trial => trial.name))
+
+  // Without this step, the proof takes a long search.
+  prove every name: Name { names.has(name) == has_trial(draft, name) }
+
   for position, set in draft.exclusive {
     // A name chooses a ring, so the set would be sharing one with that trial.
     if names.has(set.name) and not set.lists(set.name) { fail Mistake.borrowed_name(set.name) }
@@ -397,6 +402,7 @@ pub proof fn raising_keeps_the_selected(
       }
     }
   } by {
+    // In each plan, the ring and the first slot settle the place.
     a_start_gives_the_place(before, trial.0, ring, first)
     a_start_gives_the_place(after, trial.1, ring, first)
   }

@@ -165,8 +165,6 @@ fn find_conflicts(plan: Plan, people: [Tester], go: OldModule) -> List<Conflict>
 
   var conflicts = List<Conflict>()
   for a, first in plan.trials {
-    invariant leaves_none_out_before((a, 0, 0), conflicts, plan, people, go)
-
     for b, second in plan.trials {
       invariant leaves_none_out_before((a, b, 0), conflicts, plan, people, go)
 

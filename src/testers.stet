@@ -33,7 +33,6 @@ pub fn parse(text: Str) -> List<Tester> {
 
   var testers = List<Tester>(), seen = Set<Text>()
   while reader.next() {
-    invariant testers.all_distinct(earlier => earlier.id)
     invariant every earlier in testers { seen.has(earlier.id) }
 
     tester = reader.decode<Tester>()
