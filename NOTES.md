@@ -8,6 +8,8 @@
 2. **What is a protected tester's "old group"?** We take it to be the whole set of trials that the
    old module gave them. So they keep a trial that's at 0%, stay out of one that's at 100%, and join
    no new trial, until their protection is removed.
+3. **Should a plan with an overlap of slots also have its protected testers' conflicts named?** Today
+   it's refused for the overlap alone, and the conflicts are named once that's mended.
 
 ## Rules that must always hold
 1. Raising a trial's percentage never takes it away from a tester, whether a later stage raises it
@@ -29,11 +31,14 @@
 - A set may have a trial's name only if it lists that trial. If that trial comes first, it keeps the
   testers that it had by itself.
 - Two exclusive trials are a conflict for a protected tester who has both, even if one is at 0%.
-- A refusal names every protected tester's conflict, or else the first overlap of slots.
-- An unknown field in the plan is a mistake, and an extra column in the testers is ignored.
+- A refusal names the first overlap of slots, by trials and then by stage. If there's none, it names
+  every protected tester's conflict, by trials and then by tester.
+- An unknown field in the plan is a mistake, and an extra column in the testers is ignored. A field
+  or a column that's repeated is a mistake.
 - IDs and names are compared byte for byte, and can't be blank or repeated. IDs with the same
   checksum, such as Aa and BB, always share their slots.
 - A new tester has no old group, so each trial that they get at the first stage counts as joining. The
   old module's shares in `compare` leave them out.
+- A share in `compare` has one decimal place, and a tie is rounded up.
 - CSV rows are ordered by stage, trial and tester, each as in its input.
 - `--out` can't name one of the inputs.

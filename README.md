@@ -66,19 +66,54 @@ set, or changing a set's order or weights moves testers, so settle those before 
 set has slots to spare, a new trial can be added at its end without moving anyone.
 
 ## What's proved
-These hold for every accepted plan, whatever the Go module answers.
-- Raising a trial's percentage takes it from nobody, whether at a later stage or in an edited plan
-  with the same exclusive sets, given the same status, checksum and old group for the tester. This
-  doesn't cover the move from the old module to the first stage.
-- Nobody is in two trials of one exclusive set.
-- A protected tester has just the trials that the old module gave them, at every stage. A valid plan
-  is refused over protection only if such a tester has two exclusive trials.
+The proofs start from the plan and the testers once they've been read, and hold whatever the Go
+module answers. They stop short of the text of a report or a message.
+
+**Who is in a trial**
+- A trial at N% picks the testers in just N of the 100 slots. By itself it has the first N on its own
+  ring, and in a set it starts after the weights that are listed before it. How a checksum and a
+  ring's name become a slot is only tested.
+- A protected tester has just the trials that the old module gave them, at every stage. Everyone else
+  follows the slots.
+- Nobody is in two trials of one exclusive set, and no ID belongs to two testers.
+- Raising a trial's percentage takes it from nobody, and keeping it the same moves nobody, given the
+  same status, checksum and old group for the tester. That holds at a later stage, and in any edited
+  plan that's accepted and leaves the trial on the same ring with the same first slot. These edits
+  do: changing any percentage, adding or editing other sets, adding trials at the end of its set, and
+  putting a lone trial first in a new set of its own name. This doesn't cover the move from the old
+  module to the first stage.
+- The old groups and the checksums are Go's answers for these testers' IDs, and for each trial's name
+  and `old_percent`.
+
+**Which plans are accepted**
+- A plan that has been read is accepted unless it has a mistake, two exclusive trials would share a
+  slot, or a protected tester has two exclusive trials today. A mistake is a repeated name, a wrong
+  number of percentages, a trial that's unknown or listed twice under `exclusive`, or a set named
+  after a trial that isn't in it.
+- Trials that stay within their weights never share a slot.
+- The mistake or the overlap that's named is one that the plan really has. That the overlap is the
+  first one is only tested.
+- A refusal over protection lists every protected tester's conflict, and only real ones. Their order,
+  and that none is listed twice, are only tested.
+- No report is printed or saved until the plan has been accepted. The exit code is 1 just when it's
+  refused.
+
+**What the reports are made from**
 - A tester has an exception just when they're protected and their slots disagree with the old module.
-- A tester is found to join or leave a trial just when they do.
+- A tester is found to join or leave a trial just when they do. After the first stage, they only
+  leave one whose percentage was lowered.
+- The counts of old members, members, joins, leaves, exceptions and testers who change groups are
+  exact. Each stage's members are the last one's, plus those who joined, less those who left.
 
 ## What's only tested
-Reading the two files, the Go module and what's passed to it, the even spread of testers over slots,
-where the weights put each trial, which names a refusal gives, the counts in `compare`, and writing
-the reports. The three CSV reports are compared with a separate model on 300 random plans, and each
-command is run on a million testers, which takes about 1.5 seconds. The size of each answer from Go is
-checked at run time.
+Reading the two files, the Go module and the Go code that calls it, the even spread of testers over
+slots, the headcount and the percentages in `compare`, turning the results into rows and messages,
+and that `--out` is saved all or nothing and never over an input.
+
+test/model.py compares all four commands with a separate model on 600 random plans: every row and its
+order, every figure, and every line of a refusal. Each command is also run on a million testers,
+which takes about 1.5 seconds, and so is a refusal with a million conflicts.
+
+## What's checked at run time
+The size of each answer from Go. Also, as the plan is read, that it has a stage, that no name is
+blank, that percentages and weights are in range, and that a set's weights add up to at most 100.
