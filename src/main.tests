@@ -110,6 +110,20 @@ test "with no testers, there are no shares to show" with scenarios {
   })
 }
 
+// 3 of 2,000 is just 0.15%.
+test "a share that's halfway between two tenths is rounded up" with scenarios {
+  with_tool(() => {
+    rows = List.filled_by(2_000, n => "t{n},{if n < 3 { "protected" } else { "existing" }}\n")
+    write_file("testers", "id,status\n" + rows.join(""))
+    write_file(
+      "plan",
+      `{"stages": ["s"], "trials": [{"name": "x", "old_percent": 100, "percents": [0]}]}`,
+    )
+    expect run_command("compare plan testers").stdout.lines()[4]
+      == "x      s           0%    0.2%        3       0  1997           3"
+  })
+}
+
 test "changes lists who joins and who leaves, starting from the old module" with scenarios {
   with_tool(() => {
     expect run_command("changes plan testers") == printed([
