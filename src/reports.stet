@@ -60,8 +60,13 @@ fn stage_table(rollout: Rollout) -> Text {
   unicode.format_table(rows, [:left, :right])
 }
 
+type Percentage = Decimal(1)
+
 fn share(part: Int, whole: Int) -> Text {
-  if whole == 0 { "-" } else { "{(100.0 * F64(part) / F64(whole)).to_fixed(1)}%" }
+  if whole == 0 { return "-" }
+  percentage =
+    Percentage.from_ratio(100 * part, whole, :half_up) else panic("a share is at most 100%")
+  "{percentage}%"
 }
 
 pub fn members(rollout: Rollout, add: fn([u8]) fails io.Error) {
