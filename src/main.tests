@@ -200,6 +200,21 @@ test "a plan whose exclusive trials would meet is refused" with scenarios {
   })
 }
 
+test "a refusal doesn't rule out unclaimed slots, which a trial can grow into" with scenarios {
+  with_tool(() => {
+    // This leaves 20 slots unclaimed, after sidebar's.
+    plan = plan_json.replace(`"weight": 40`, `"weight": 20`)
+    write_file("plan", plan.replace("[10, 30]", "[10, 40]"))
+    expect run_command("members plan testers").exit_code == 0
+
+    write_file("plan", plan.replace("[10, 30]", "[10, 41]"))
+    expect run_command("members plan testers") == refused([
+      "at the stage wide, tabs and sidebar are exclusive but would share slots: a trial can only "
+        + "outgrow its weight into unclaimed slots, or those of trials that are at 0%",
+    ])
+  })
+}
+
 test "a plan that a protected tester can't keep is refused, with each conflict" with scenarios {
   with_tool(() => {
     write_file("testers", "id,status\nann,protected\ndev,protected\neli,existing\njo,protected\n")
