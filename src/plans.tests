@@ -91,6 +91,40 @@ test "a trial outgrows its weight only while its rival is off" {
   }
 }
 
+test "a trial can grow into just the slots that a refusal says it can" (
+  x_weight: Weight,
+  y_weight: Weight,
+  x: Percent,
+  y: Percent,
+) {
+  // The weights are cut down to fit the ring.
+  (x_end, y_end) = (min(x_weight, 99), min(x_weight + y_weight, 100))
+  advice = Overlap { stage: "a", first: "x", second: "y" }.message()
+  follows_advice = List.filled_by(100, slot => slot).all(slot => {
+    x_fills = slot < x
+    y_fills = (slot - x_end).floor_mod(100) < y
+    if slot < x_end {
+      not y_fills or (x == 0 and advice.contains("trials that are at 0%"))
+    } else if slot < y_end {
+      not x_fills or (y == 0 and advice.contains("trials that are at 0%"))
+    } else {
+      not (x_fills or y_fills) or advice.contains("unclaimed slots")
+    }
+  })
+
+  draft = Draft {
+    stages: ["a"],
+    trials: [trial("x", [x]), trial("y", [y])],
+    exclusive: [set("s", [("x", x_end), ("y", y_end - x_end)])],
+  }
+
+  if follows_advice {
+    expect Plan(draft).are_exclusive(0, 1)
+  } else {
+    expect Plan(draft) fails Overlap { .. }
+  }
+}
+
 test "rivals that fill their ring have every tester just once" (checksum: i32) {
   plan = rivals_at(30, 70)
   expect plan.selects(checksum, 0, 1) != plan.selects(checksum, 1, 1)
