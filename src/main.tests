@@ -194,8 +194,8 @@ test "a plan whose exclusive trials would meet is refused" with scenarios {
   with_tool(() => {
     write_file("plan", plan_json.replace("[10, 40]", "[10, 61]"))
     expect run_command("members plan testers") == refused([
-      "at the stage wide, tabs and sidebar are exclusive but would share slots: "
-        + "a trial can only outgrow its weight into the slots of trials that are at 0%",
+      "at the stage wide, tabs and sidebar are exclusive but would share slots: a trial can only "
+        + "outgrow its weight into unclaimed slots, or those of trials that are at 0%",
     ])
   })
 }
@@ -230,8 +230,8 @@ test "an overlap is named ahead of a protected tester's conflict" with scenarios
     write_file("plan", plan_json.replace("[10, 40]", "[61, 61]"))
     write_file("testers", "id,status\ndev,protected\n")
     expect run_command("members plan testers") == refused([
-      "at the stage pilot, tabs and sidebar are exclusive but would share slots: "
-        + "a trial can only outgrow its weight into the slots of trials that are at 0%",
+      "at the stage pilot, tabs and sidebar are exclusive but would share slots: a trial can only "
+        + "outgrow its weight into unclaimed slots, or those of trials that are at 0%",
     ])
   })
 }

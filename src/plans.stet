@@ -168,8 +168,8 @@ spec fn has_no_overlap(draft: Draft) -> Bool {
 }
 
 pub fn Overlap.message(self) -> Text {
-  "at the stage {@stage}, {@first} and {@second} are exclusive but would share slots: "
-    + "a trial can only outgrow its weight into the slots of trials that are at 0%"
+  "at the stage {@stage}, {@first} and {@second} are exclusive but would share slots: a trial can "
+    + "only outgrow its weight into unclaimed slots, or those of trials that are at 0%"
 }
 
 pub fn parse(source: [u8]) -> Plan { Plan(json.decode_strict<Draft>(source)) }

@@ -59,7 +59,8 @@ def rivals(plan):
 def overlaps(plan):
     return [
         f"at the stage {stage_name}, {a['name']} and {b['name']} are exclusive but would share "
-        "slots: a trial can only outgrow its weight into the slots of trials that are at 0%"
+        "slots: a trial can only outgrow its weight into unclaimed slots, or those of trials that "
+        "are at 0%"
         for a, b in rivals(plan)
         for stage, stage_name in enumerate(plan["stages"])
         if ring_and_slots(plan, a, stage)[1] & ring_and_slots(plan, b, stage)[1]
