@@ -62,8 +62,9 @@ slots, or those of trials that are at 0%, as tabs does at the last stage. A plan
 share a slot is refused.
 
 Editing a stage's percentages reshuffles nobody. But renaming a trial or a set, putting a trial in a
-set, or changing a set's order or weights moves testers, so settle those before the first stage. If a
-set has slots to spare, a new trial can be added at its end without moving anyone.
+set, or changing a set's order or weights moves testers, so settle those before the first stage. No
+report shows such a move, since each run sees only one plan. If a set has slots to spare, a new trial
+can be added at its end without moving anyone.
 
 ## What's proved
 The proofs start from the plan and the testers once they've been read, and hold whatever the Go
