@@ -39,8 +39,8 @@ pub spec fn ExclusiveSet.gives(self, trial: Str, percent: Int, slot: Int) -> Boo
   }
 }
 
-// The position of the trial's set, if it has one, the seed of its ring, and its first slot.
-pub data Place { set: Size?, seed: u64, first: Slot }
+// The position of the trial's set, if it has one, its ring's name and seed, and its first slot.
+pub data Place { set: Size?, ring: Text, seed: u64, first: Slot }
 
 pub fn Place.is_in_set_with(self, other: Place) -> Bool { @set is not none and @set == other.set }
 
@@ -50,9 +50,14 @@ pub fn set_of(trial: Str, sets: [ExclusiveSet]) -> Size? {
 
 pub fn place_of(trial: Str, sets: [ExclusiveSet]) -> Place {
   position = set_of(trial, sets)
-    else return Place { set: none, seed: slots.seed_for(trial), first: 0 }
+    else return Place { set: none, ring: trial, seed: slots.seed_for(trial), first: 0 }
   set = sets[position]
-  Place { set: position, seed: slots.seed_for(set.name), first: set.first_slot(trial) }
+  Place {
+    set: position,
+    ring: set.name,
+    seed: slots.seed_for(set.name),
+    first: set.first_slot(trial),
+  }
 }
 
 // A trial's slots follow those of the trials that are listed before it.

@@ -329,6 +329,20 @@ pub fn Plan.are_exclusive(self, a: Size, b: Size) -> Bool {
   a != b and @places[a].is_in_set_with(@places[b])
 }
 
+// The name of the trial's ring.
+pub fn Plan.ring_of(self, trial: Size) -> Str {
+  require trial < @trials.size
+
+  @places[trial].ring
+}
+
+// The slots that the trial fills on its ring at this stage.
+pub fn Plan.span_of(self, trial: Size, stage: Size) -> Span {
+  require trial < @trials.size and stage < @stages.size
+
+  span(@trials[trial], @places[trial], stage)
+}
+
 // Whether the slots put a tester with this checksum in the trial.
 pub fn Plan.selects(self, checksum: i32, trial: Size, stage: Size) -> Bool {
   require trial < @trials.size and stage < @stages.size

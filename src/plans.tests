@@ -79,6 +79,12 @@ fn rivals_at(x: Percent, y: Percent) -> Plan {
   Plan(Draft { stages: ["a", "b"], trials, exclusive: [set("s", [("x", 30), ("y", 70)])] })
 }
 
+test "a plan gives each trial's ring, and its slots at a stage" {
+  plan = rivals_at(20, 40)
+  expect plan.ring_of(1) == "s" and plan.span_of(1, 1) == Span { first: 30, size: 40 }
+  expect with_sets([]).ring_of(1) == "y"
+}
+
 test "a trial outgrows its weight only while its rival is off" {
   for x in 0..=100 {
     for y in 0..=100 {

@@ -69,3 +69,10 @@ pub fn Span.overlaps(self, other: Span) -> Bool {
 
   @size > 0 and other.size > 0 and (@has(other.first) or other.has(@first))
 }
+
+// Whether this span has every slot that the other one has.
+pub fn Span.covers(self, other: Span) -> Bool {
+  other.size == 0
+    or @size == slot_count
+    or (other.first - @first).floor_mod(slot_count) + other.size <= @size
+}

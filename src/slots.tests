@@ -42,3 +42,14 @@ test "two rings are independent" {
 test "spans overlap just when they share a slot" (a: Span, b: Span) {
   expect a.overlaps(b) == all_slots().any(slot => a.has(slot) and b.has(slot))
 }
+
+test "a span covers another across the end of the ring, up to its last slot" {
+  span = Span { first: 80, size: 50 }
+  expect span.covers(Span { first: 0, size: 30 })
+  expect not span.covers(Span { first: 0, size: 31 })
+  expect not span.covers(Span { first: 79, size: 2 })
+}
+
+test "a span covers another just when it has all of its slots" (a: Span, b: Span) {
+  expect a.covers(b) == all_slots().all(slot => a.has(slot) or not b.has(slot))
+}
