@@ -1,4 +1,4 @@
-// betagroups COMMAND PLAN TESTERS [--out FILE]
+// betagroups COMMAND PLAN TESTERS [--in-use FILE --at STAGE] [--out FILE]
 //
 // Checks a rollout plan against a list of testers, and writes one report about it.
 import cli
@@ -6,6 +6,7 @@ import csv
 import io
 import json
 import system
+import ./edits
 import ./plans { Plan }
 import ./reports
 import ./rollouts { Rollout }
@@ -29,10 +30,19 @@ data Files {
   plan: cli.File,     // the rollout plan, in JSON
   testers: cli.File,  // a CSV file with the columns id and status
   out: cli.File?,     // save the report here instead of printing it
-}
+  in_use: cli.File?,  // check PLAN as an edit of this plan, which testers are on today
+  stage: Text?,       // the stage that they've reached, where PLAN takes over
+} where (in_use is none) == (stage is none), "--in-use and --at have to be given together"
 
 Options is cli.Cli { command as "COMMAND" }
-Files is cli.Cli { plan as "PLAN", testers as "TESTERS", out as "-o --out FILE" }
+
+Files is cli.Cli {
+  plan as "PLAN",
+  testers as "TESTERS",
+  out as "-o --out FILE",
+  in_use as "--in-use FILE",
+  stage as "--at STAGE"
+}
 
 // The ways that a run can fail. Each one holds what to tell the user.
 type Failure = refused(reasons: List<Text>) | bad_input(Text) | write_failed(Text)
@@ -67,8 +77,27 @@ fn read_rollout(files: Files) -> Rollout {
   }
 }
 
+// The plan in use isn't up for approval, so an overlap in it is a mistake and not a refusal.
+fn read_plan_in_use(file: cli.File) -> Plan {
+  read_plan(file) catch :refused(reasons) { fail Failure.bad_input("{file}: {reasons.join("; ")}") }
+}
+
+fn check_edit(files: Files, edited: Plan) {
+  file = files.in_use else return
+  stage = files.stage else panic("--in-use comes with --at")
+  in_use = read_plan_in_use(file)
+  edits.check(in_use, edited, stage) catch e {
+    fail match e {
+      edits.MissingStage(:in_use) => Failure.bad_input("{file}: no stage is named {stage}")
+      edits.MissingStage(:edited) => Failure.bad_input("{files.plan}: no stage is named {stage}")
+      edits.Breaches(breaches) => Failure.refused(breaches.all.map(breach => breach.message()))
+    }
+  }
+}
+
 fn write_report(files: Files, report: fn(Rollout, fn([u8]) fails io.Error) fails io.Error) {
   rollout = read_rollout(files)
+  check_edit(files, rollout.plan)
   {
     if overwrites_an_input(files) { fail Failure.bad_input("--out names one of the inputs") }
     io.save_or_print(files.out?.path(), add => report(rollout, add))
@@ -81,6 +110,7 @@ fn overwrites_an_input(files: Files) -> Bool {
   out = files.out else return false
   io.is_same_file(out.path(), files.plan.path())
     or io.is_same_file(out.path(), files.testers.path())
+    or (files.in_use is some(in_use) and io.is_same_file(out.path(), in_use.path()))
 }
 
 fn run(options: Options) {

@@ -3,6 +3,8 @@ import tasks
 import server/scenarios {
   CommandResult, check_all_or_nothing, read_file, run_command, start_command, write_file,
 }
+import ./places { ExclusiveSet, Name, Share }
+import ./slots { Percent }
 
 // The answers in these tests were worked out from this table, which was made in Python. A star
 // marks a trial that the old module gave the tester.
@@ -319,6 +321,234 @@ test "an ID with a line break is quoted in a report, and escaped in a refusal" w
     expect run_command("members plan testers") == refused([
       `a\x0ab is protected, and has both tabs and sidebar today, which the plan makes exclusive`,
     ])
+  })
+}
+
+// In these plans, a trial is its name, old_percent and percents, and a set is its name and weights.
+fn write_plan(
+  file: Str,
+  stages: [Str],
+  trials: [(Str, Int, List<Int>)],
+  sets: [(Str, List<(Str, Int)>)] = [],
+) {
+  draft = plans.Draft {
+    stages: stages.map(stage => Name(stage)),
+    trials: trials.map(((name, old_percent, percents)) => {
+      plans.Trial { name, old_percent, percents: percents.map(percent => Percent(percent)) }
+    }),
+    exclusive: sets.map(((ring, weights)) => {
+      ExclusiveSet { name: ring, trials: weights.map(((name, weight)) => Share { name, weight }) }
+    }),
+  }
+
+  write_file(file, json.encode(draft))
+}
+
+// Makes tabs and sidebar exclusive, at these percentages and with weights to match.
+fn write_rivals(file: Str, tabs: Int, sidebar: Int) {
+  write_plan(
+    file,
+    ["pilot"],
+    [("tabs", 0, [tabs]), ("sidebar", 0, [sidebar])],
+    [("layout", [("tabs", tabs), ("sidebar", sidebar)])],
+  )
+}
+
+// Starts with both rivals at 30%, in the plan in use and in its copy for editing.
+fn with_plan_in_use(scene: fn()) {
+  with_tool(() => {
+    write_file(
+      "testers",
+      testers_csv.replace("hana", "eli,existing\nfay,existing\ngus,existing\nhana"),
+    )
+    write_rivals("live", 30, 30)
+    write_rivals("plan", 30, 30)
+    scene()
+  })
+}
+
+fn run_checked(command: Str, stage: Str = "pilot") -> CommandResult {
+  run_command("{command} plan testers --in-use live --at {stage}")
+}
+
+test "raising two rivals with weights to match is refused, if it's checked" with scenarios {
+  command = each("compare", "changes", "members", "exceptions")
+  with_plan_in_use(() => {
+    write_rivals("plan", 50, 40)
+    write_file("saved", "the last plan's")
+    refusal = refused(["at the stage pilot, the edit reshuffles sidebar"])
+    expect run_checked(command) == refusal
+    expect run_checked("{command} --out saved") == refusal
+    expect read_file("saved") == "the last plan's"
+    expect run_command("{command} plan testers").exit_code == 0
+  })
+}
+
+test "the same raise is accepted if each rival keeps its slots" with scenarios {
+  with_plan_in_use(() => {
+    write_plan(
+      "plan",
+      ["pilot"],
+      [("tabs", 0, [50]), ("sidebar", 0, [40]), ("spare", 0, [0])],
+      [("layout", [("spare", 30), ("sidebar", 50), ("tabs", 20)])],
+    )
+    expect run_checked("members") == printed([
+      "stage,trial,tester",
+      "pilot,tabs,bob",
+      "pilot,tabs,dev",
+      "pilot,tabs,eli",
+      "pilot,tabs,fay",
+      "pilot,tabs,gus",
+      "pilot,sidebar,hana",
+    ])
+
+    for command in ["compare", "changes", "members", "exceptions"] {
+      expect run_checked(command) == run_command("{command} plan testers")
+    }
+  })
+}
+
+test "renaming a set reshuffles a lowered trial, even with no testers" with scenarios {
+  with_plan_in_use(() => {
+    write_file("testers", "id,status\n")
+    write_plan(
+      "plan",
+      ["pilot"],
+      [("tabs", 0, [29]), ("sidebar", 0, [0])],
+      [("look", [("tabs", 30), ("sidebar", 30)])],
+    )
+    expect run_checked("compare") == refused(["at the stage pilot, the edit reshuffles tabs"])
+  })
+}
+
+test "an edit may drop past stages and unused trials, and move those at 0% or 100%" with scenarios {
+  with_plan_in_use(() => {
+    write_plan(
+      "live",
+      ["pilot", "wide", "final"],
+      [
+        ("tabs", 0, [10, 30, 30]),
+        ("sidebar", 0, [10, 0, 0]),
+        ("dark-mode", 20, [20, 100, 100]),
+        ("cards", 0, [0, 0, 50]),
+      ],
+      [("layout", [("tabs", 30), ("sidebar", 30)])],
+    )
+    write_plan(
+      "plan",
+      ["wide", "final"],
+      [("sidebar", 0, [20, 40]), ("tabs", 0, [30, 50]), ("dark-mode", 20, [60, 100])],
+      [("layout", [("tabs", 50), ("sidebar", 40)]), ("theme", [("dark-mode", 100)])],
+    )
+    expect run_checked("changes", "wide") == printed([
+      "stage,trial,tester,change",
+      "wide,sidebar,hana,joins",
+      "wide,tabs,bob,joins",
+      "wide,tabs,dev,joins",
+      "wide,tabs,fay,joins",
+      "wide,dark-mode,bob,joins",
+      "wide,dark-mode,cleo,leaves",
+      "wide,dark-mode,gus,leaves",
+      "final,sidebar,cleo,joins",
+      "final,dark-mode,cleo,joins",
+      "final,dark-mode,dev,joins",
+      "final,dark-mode,eli,joins",
+      "final,dark-mode,fay,joins",
+      "final,dark-mode,gus,joins",
+      "final,dark-mode,hana,joins",
+    ])
+  })
+}
+
+test "an edit can't drop a trial that the old module gave out, even at 0%" with scenarios {
+  with_plan_in_use(() => {
+    write_plan("live", ["pilot"], [("tabs", 0, [30]), ("sidebar", 10, [0])])
+    write_plan("plan", ["pilot"], [("tabs", 0, [30])])
+    expect run_checked("exceptions")
+      == refused(["the edit drops sidebar: list it at 0% to retire it"])
+  })
+}
+
+test "an edit can't change an old_percent" with scenarios {
+  with_plan_in_use(() => {
+    write_plan("live", ["pilot"], [("sidebar", 10, [30])])
+    write_plan("plan", ["pilot"], [("sidebar", 30, [50])])
+    expect run_checked("members")
+      == refused(["the edit changes the old_percent of sidebar from 10 to 30"])
+  })
+}
+
+test "a plan with an overlap or a conflict is refused as if it weren't checked" with scenarios {
+  with_plan_in_use(() => {
+    write_file("plan", plan_json.replace("[10, 40]", each("[10, 40]", "[10, 61]")))
+    write_file("testers", "id,status\ndev,protected\n")
+    refusal = run_command("members plan testers")
+    expect refusal.exit_code == 1
+    expect run_checked("members") == refusal
+    expect run_command("members plan testers --in-use missing --at pilot") == refusal
+  })
+}
+
+test "a protected tester's conflict in the plan in use doesn't count" with scenarios {
+  with_plan_in_use(() => {
+    trials: List<(Str, Int, List<Int>)> = [("tabs", 100, [0]), ("sidebar", 100, [0])]
+    write_plan("live", ["pilot"], trials, [("layout", [("tabs", 30), ("sidebar", 30)])])
+    write_plan("plan", ["pilot"], trials)
+    expect run_command("members live testers").exit_code == 1
+    expect run_checked("members")
+      == printed(["stage,trial,tester", "pilot,tabs,ann", "pilot,sidebar,ann"])
+  })
+}
+
+test "a fault in the plan in use is a mistake, even if it's an overlap" with scenarios {
+  with_plan_in_use(() => {
+    expect run_command("members plan testers --in-use x --at pilot")
+      == failed(2, "x: no such file or folder")
+    write_file("live", `{"stages": ["pilot"], "trials": [], "trials": []}`)
+    expect run_checked("members") == failed(2, `live: "trials": appears twice`)
+    write_plan("live", ["pilot", "pilot"], [])
+    expect run_checked("members") == failed(2, "live: two stages are named pilot")
+
+    write_plan(
+      "live",
+      ["pilot"],
+      [("tabs", 0, [31]), ("sidebar", 0, [30])],
+      [("layout", [("tabs", 30), ("sidebar", 30)])],
+    )
+    expect run_checked("members") == failed(
+      2,
+      "live: at the stage pilot, tabs and sidebar are exclusive but would share slots: a trial can "
+        + "only outgrow its weight into unclaimed slots, or those of trials that are at 0%",
+    )
+  })
+}
+
+test "a stage that either plan lacks is named with that plan's file" with scenarios {
+  (longer, shorter) = each(("plan", "live"), ("live", "plan"))
+  with_plan_in_use(() => {
+    write_plan(
+      longer,
+      ["pilot", "wide"],
+      [("tabs", 0, [30, 30]), ("sidebar", 0, [30, 60])],
+      [("layout", [("tabs", 30), ("sidebar", 30)])],
+    )
+    expect run_checked("members", "wide") == failed(2, "{shorter}: no stage is named wide")
+  })
+}
+
+test "--in-use and --at need each other" with scenarios {
+  with_plan_in_use(() => {
+    outcome = run_command("members plan testers {each("--in-use live", "--at pilot")}")
+    expect outcome.exit_code == 2 and outcome.stdout == ""
+    expect outcome.stderr.contains("--in-use and --at have to be given together")
+  })
+}
+
+test "the plan in use isn't overwritten" with scenarios {
+  with_plan_in_use(() => {
+    live = read_file("live")
+    expect run_checked("members --out ./live") == failed(2, "--out names one of the inputs")
+    expect read_file("live") == live
   })
 }
 
