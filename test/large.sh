@@ -19,8 +19,11 @@ cat > plan <<'END'
   ]
 }
 END
+sed 's/10, 60, 100/10, 50, 100/' plan > live
 for command in compare changes members exceptions; do
   "$PROGRAM" "$command" plan testers --out "$command"
+  "$PROGRAM" "$command" plan testers --in-use live --at wide --out checked
+  cmp "$command" checked
 done
 
 # The old 20% was nearly 60%. Every new group is within 0.3 points of its plan.

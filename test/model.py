@@ -1,5 +1,6 @@
 #!/usr/bin/env python3
 """Compares the built program, $PROGRAM, with a slow model written from README.md's rules."""
+import copy
 import csv
 import hashlib
 import io
@@ -78,6 +79,26 @@ def conflicts(plan, testers):
     ]
 
 
+def breach(in_use, edited, trial, stage_name):
+    """Returns the line that a trial of the plan in use gets, if any."""
+    name, old = trial["name"], trial["old_percent"]
+    ring, slots = ring_and_slots(in_use, trial, in_use["stages"].index(stage_name))
+    after = trial_named(edited, name)
+    if not after:
+        return f"the edit drops {name}: list it at 0% to retire it" if old or slots else None
+    if after["old_percent"] != old:
+        return f"the edit changes the old_percent of {name} from {old} to {after['old_percent']}"
+    new_ring, new_slots = ring_and_slots(edited, after, edited["stages"].index(stage_name))
+    if 1 <= len(slots) <= 99 and 1 <= len(new_slots) <= 99:
+        if ring != new_ring or (slots - new_slots and new_slots - slots):
+            return f"at the stage {stage_name}, the edit reshuffles {name}"
+    return None
+
+
+def trial_named(plan, name):
+    return next((trial for trial in plan["trials"] if trial["name"] == name), None)
+
+
 def groups(plan, testers, trial, stage):
     """Returns a trial's members at a stage, and those whom the slots alone would give it."""
     protected = {tester for tester, status in testers.items() if status == "protected"}
@@ -143,8 +164,8 @@ def comparison(plan, testers, reports):
     return lines
 
 
-def run(command):
-    arguments = [os.environ["PROGRAM"], command, "plan.json", "testers.csv"]
+def run(command, *options):
+    arguments = [os.environ["PROGRAM"], command, "plan.json", "testers.csv", *options]
     result = subprocess.run(arguments, capture_output=True)
     return result.returncode, result.stdout.decode(), result.stderr.decode()
 
@@ -155,18 +176,24 @@ def report(command):
     return stdout
 
 
-def check(plan, testers):
-    """Runs every command, and returns which way the plan went."""
+def refusal(reasons):
+    return 1, "", "".join(f"betagroups: {line}\n" for line in reasons + ["the plan is refused"])
+
+
+def write_inputs(plan, testers):
     with open("plan.json", "w") as file:
         json.dump(plan, file)
     with open("testers.csv", "w", encoding="utf-8", newline="") as file:
         csv.writer(file, lineterminator="\n").writerows([("id", "status"), *testers.items()])
 
+
+def check(plan, testers):
+    """Runs every command, and returns which way the plan went."""
+    write_inputs(plan, testers)
     reasons = overlaps(plan)[:1] or conflicts(plan, testers)
     if reasons:
-        stderr = "".join(f"betagroups: {line}\n" for line in reasons + ["the plan is refused"])
         for command in ["compare", "changes", "members", "exceptions"]:
-            assert run(command) == (1, "", stderr), (command, plan, testers)
+            assert run(command) == refusal(reasons), (command, plan, testers)
         return "overlap" if overlaps(plan) else "conflict"
 
     reports = csv_reports(plan, testers)
@@ -175,6 +202,50 @@ def check(plan, testers):
     lines = [" ".join(line.split()) for line in report("compare").splitlines()]
     assert lines == comparison(plan, testers, reports), (plan, testers)
     return "accepted"
+
+
+def check_edit(command, in_use, edited, testers, stage_name):
+    """Runs the command as a checked edit, and returns which ways it went."""
+    write_inputs(edited, testers)
+    with open("live.json", "w") as file:
+        json.dump(in_use, file)
+    result = run(command, "--in-use", "live.json", "--at", stage_name)
+    case = (result, command, in_use, edited, stage_name)
+
+    if reasons := overlaps(edited)[:1] or conflicts(edited, testers):
+        assert result == refusal(reasons), case
+        return ["refused anyway"]
+    if overlaps(in_use):
+        assert result == (2, "", f"betagroups: live.json: {overlaps(in_use)[0]}\n"), case
+        return ["mistake"]
+    lines = [breach(in_use, edited, trial, stage_name) for trial in in_use["trials"]]
+    if any(lines):
+        assert result == refusal([line for line in lines if line]), case
+        return [verb for verb in ["drops", "changes", "reshuffles"] if verb in result[2]]
+
+    assert result == (0, report(command), ""), case
+    assert harms_nobody(in_use, edited, testers, stage_name), case
+    return ["accepted"]
+
+
+def harms_nobody(in_use, edited, testers, stage_name):
+    """Goes by who has each trial, and not by the rules of the check."""
+
+    def percent_and_members(plan, name):
+        trial, stage = trial_named(plan, name), plan["stages"].index(stage_name)
+        if not trial:
+            return 0, set()
+        return trial["percents"][stage], groups(plan, testers, trial, stage)[0]
+
+    for trial in in_use["trials"]:
+        percent, members = percent_and_members(in_use, trial["name"])
+        new_percent, new_members = percent_and_members(edited, trial["name"])
+        lost, gained = members - new_members, new_members - members
+        if (lost and new_percent >= percent) or (gained and new_percent <= percent):
+            return False
+        if any(testers[tester] == "protected" for tester in lost):
+            return False
+    return True
 
 
 def random_plan(rng):
@@ -242,7 +313,49 @@ def odd_testers(rng):
     return {tester: rng.choice(statuses) for tester in ids}
 
 
+def edit_at_random(rng, plan):
+    """Makes one edit that leaves the plan without a mistake."""
+    kind = rng.choice(["percents", "old_percent", "drop", "order"] + ["rename", "move", "ungroup"] * 2)
+    trial = rng.choice(plan["trials"] or [None])
+    exclusive = rng.choice(plan["exclusive"] or [None])
+    if kind == "percents" and trial:
+        trial["percents"] = [rng.randint(0, min(old + 5, 100)) for old in trial["percents"]]
+    elif kind == "old_percent" and trial:
+        trial["old_percent"] = rng.choice([0, 1, 100])
+    elif kind == "drop" and trial:
+        for owner in [plan, *plan["exclusive"]]:
+            owner["trials"] = [other for other in owner["trials"] if other["name"] != trial["name"]]
+    elif kind == "order":
+        for items in [plan["stages"], plan["trials"], *(each["percents"] for each in plan["trials"])]:
+            items.reverse()
+    elif kind == "rename" and exclusive:
+        exclusive["name"] += "-2"
+    elif kind == "move" and exclusive:
+        rng.shuffle(exclusive["trials"])
+        for share in exclusive["trials"]:
+            share["weight"] = max(share["weight"] - rng.choice([0, 0, 1]), 1)
+    elif kind == "ungroup" and exclusive:
+        plan["exclusive"].remove(exclusive)
+
+
+def check_random_edit(rng, plan, testers):
+    other = copy.deepcopy(plan)
+    for _ in range(rng.randint(1, 5)):
+        edit_at_random(rng, other)
+
+    # Backward, these edits add trials and sets.
+    in_use, edited = rng.sample([plan, other], 2)
+    command = rng.choice(["compare", "changes", "members", "exceptions"])
+    return check_edit(command, in_use, edited, testers, rng.choice(plan["stages"]))
+
+
 rng = random.Random(1)
 for make_plan, make_testers in [(random_plan, random_testers), (odd_plan, odd_testers)]:
     outcomes = Counter(check(make_plan(rng), make_testers(rng)) for _ in range(300))
     assert len(outcomes) == 3 and min(outcomes.values()) >= 20, outcomes
+
+for make_plan, make_testers in [(random_plan, random_testers), (odd_plan, odd_testers)]:
+    outcomes = Counter()
+    for _ in range(500):
+        outcomes.update(check_random_edit(rng, make_plan(rng), make_testers(rng)))
+    assert len(outcomes) == 6 and min(outcomes.values()) >= 10, outcomes

@@ -37,6 +37,15 @@ for link in soft-link hard-link; do
   expect_text err '--out names one of the inputs'
 done
 
+cp plan live
+ln -s live live-link
+expect_exit 2 "$PROGRAM" exceptions plan testers --in-use live --at pilot --out live-link
+expect_text err '--out names one of the inputs'
+
+# The plan in use may come from a pipe.
+cat plan | expect_exit 0 "$PROGRAM" exceptions plan testers --in-use /dev/stdin --at pilot
+diff expected out
+
 expect_exit 2 "$PROGRAM" members plan
 expect_text err TESTERS
 
