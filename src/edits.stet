@@ -24,8 +24,8 @@ pub fn Breach.message(self) -> Text {
 }
 
 pub fn check(in_use: Plan, edited: Plan, stage_name: Str) {
-  reached = in_use.stages.find(stage_name) else fail MissingStage.in_use
-  takes_over = edited.stages.find(stage_name) else fail MissingStage.edited
+  reached = in_use.stages.find_where(name => name == stage_name) else fail MissingStage.in_use
+  takes_over = edited.stages.find_where(name => name == stage_name) else fail MissingStage.edited
   breaches = find_breaches(in_use, edited, (reached, takes_over))
   if not breaches.is_empty() { fail Breaches { all: breaches } }
 }

@@ -107,3 +107,7 @@ test "the stage is found by its name in each plan, and no other is compared" {
   expect check(in_use, edited, "extra") fails MissingStage.in_use
   expect check(in_use, edited, "pilot") fails MissingStage.edited
 }
+
+test "a blank stage, as from an unset shell variable, is one that the plans lack" {
+  expect check(plan_of([]), plan_of([]), each("", " ")) fails MissingStage.in_use
+}
