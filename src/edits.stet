@@ -1,7 +1,7 @@
 // Checks an edited plan against the plan in use, at the stage that testers have reached. A pair of
 // positions holds one in the plan in use, and then one in the edited plan.
 import ./plans { Plan }
-import ./slots { Percent }
+import ./slots { Percent, Slot }
 
 // Which plan lacks the stage.
 pub type MissingStage = in_use | edited
@@ -23,7 +23,29 @@ pub fn Breach.message(self) -> Text {
   }
 }
 
+pub spec fn is_accepted(in_use: Plan, edited: Plan, stage: (Size, Size)) -> Bool {
+  stage.0 < in_use.stages.size
+    and stage.1 < edited.stages.size
+    and every trial in 0..in_use.trials.size { first_breach(in_use, edited, trial, stage) is none }
+}
+
 pub fn check(in_use: Plan, edited: Plan, stage_name: Str) {
+  spec is_in_use = any name in in_use.stages { name == stage_name }
+  spec is_in_edited = any name in edited.stages { name == stage_name }
+  claim (fails MissingStage(:in_use)) == not is_in_use
+  claim (fails MissingStage(:edited)) == (is_in_use and not is_in_edited)
+
+  // **An edit is accepted just when no trial has a breach** at the stage of that name. Otherwise
+  // they're all named.
+  claim every a in 0..in_use.stages.size {
+    every b in 0..edited.stages.size {
+      if in_use.stages[a] == stage_name and edited.stages[b] == stage_name {
+        succeeds == is_accepted(in_use, edited, (a, b))
+          and if fails Breaches(refusal) { refusal.all == find_breaches(in_use, edited, (a, b)) }
+      }
+    }
+  }
+
   reached = in_use.stages.find_where(name => name == stage_name) else fail MissingStage.in_use
   takes_over = edited.stages.find_where(name => name == stage_name) else fail MissingStage.edited
   breaches = find_breaches(in_use, edited, (reached, takes_over))
@@ -32,6 +54,9 @@ pub fn check(in_use: Plan, edited: Plan, stage_name: Str) {
 
 fn find_breaches(in_use: Plan, edited: Plan, stage: (Size, Size)) -> List<Breach> {
   require stage.0 < in_use.stages.size and stage.1 < edited.stages.size
+  claim result.is_empty() == is_accepted(in_use, edited, stage)
+  claim result == range_list(0, in_use.trials.size)
+    .filter_map(trial => first_breach(in_use, edited, trial, stage))
 
   var breaches = List<Breach>()
   for trial in 0..in_use.trials.size {
@@ -44,6 +69,28 @@ fn find_breaches(in_use: Plan, edited: Plan, stage: (Size, Size)) -> List<Breach
 fn first_breach(in_use: Plan, edited: Plan, trial: Size, stage: (Size, Size)) -> Breach? {
   require trial < in_use.trials.size
   require stage.0 < in_use.stages.size and stage.1 < edited.stages.size
+
+  // **A trial gets the first breach that applies to it,** and otherwise none.
+  spec live = in_use.trials[trial]
+  claim if not any other in edited.trials { other.name == live.name } {
+    if live.old_percent == 0 and live.percents[stage.0] == 0 {
+      result is none
+    } else {
+      result == :drops(live.name)
+    }
+  }
+
+  claim every at, other in edited.trials {
+    if other.name == live.name {
+      if other.old_percent != live.old_percent {
+        result == :changes_old_percent(live.name, live.old_percent, other.old_percent)
+      } else if is_reshuffled(in_use, edited, (trial, at), stage) {
+        result == :reshuffles(live.name, in_use.stages[stage.0])
+      } else {
+        result is none
+      }
+    }
+  }
 
   before = in_use.trials[trial]
   position = edited.trials.find_where(other => other.name == before.name) else {
@@ -66,6 +113,16 @@ fn first_breach(in_use: Plan, edited: Plan, trial: Size, stage: (Size, Size)) ->
 fn is_reshuffled(in_use: Plan, edited: Plan, trial: (Size, Size), stage: (Size, Size)) -> Bool {
   require trial.0 < in_use.trials.size and trial.1 < edited.trials.size
   require stage.0 < in_use.stages.size and stage.1 < edited.stages.size
+  claim result
+    == (1 <= in_use.trials[trial.0].percents[stage.0] <= 99
+      and 1 <= edited.trials[trial.1].percents[stage.1] <= 99
+      and (in_use.ring_of(trial.0) != edited.ring_of(trial.1)
+        or ((any slot: Slot {
+          in_use.fills(slot, trial.0, stage.0) and not edited.fills(slot, trial.1, stage.1)
+        })
+          and any slot: Slot {
+            edited.fills(slot, trial.1, stage.1) and not in_use.fills(slot, trial.0, stage.0)
+          })))
 
   before = in_use.span_of(trial.0, stage.0)
   after = edited.span_of(trial.1, stage.1)
@@ -74,4 +131,15 @@ fn is_reshuffled(in_use: Plan, edited: Plan, trial: (Size, Size), stage: (Size, 
   if before.size is 0 | 100 or after.size is 0 | 100 { return false }
   in_use.ring_of(trial.0) != edited.ring_of(trial.1)
     or not (before.covers(after) or after.covers(before))
+}
+
+// **An edit to the stages' percentages alone is never refused.**
+pub proof fn editing_percentages_is_accepted(in_use: Plan, edited: Plan, stage: (Size, Size)) {
+  require stage.0 < in_use.stages.size and stage.1 < edited.stages.size
+  require in_use.exclusive == edited.exclusive and in_use.trials.size == edited.trials.size
+  require every at, trial in in_use.trials {
+    edited.trials[at].name == trial.name and edited.trials[at].old_percent == trial.old_percent
+  }
+
+  claim is_accepted(in_use, edited, stage)
 }

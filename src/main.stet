@@ -13,7 +13,7 @@ import ./rollouts { Rollout }
 import ./testers { Tester }
 
 // **No report is printed or saved until the whole plan has been accepted.**
-claim before io.save_or_print(_, _) { rollouts.apply returned _ }
+claim before io.save_or_print(_, _) { rollouts.apply returned _ and check_edit returned _ }
 claim never uses files except [files.read, io.save_or_print]
 claim never uses Stdout except [io.save_or_print, cli.read, cli.report]
 
@@ -96,6 +96,18 @@ fn check_edit(files: Files, edited: Plan) {
 }
 
 fn write_report(files: Files, report: fn(Rollout, fn([u8]) fails io.Error) fails io.Error) {
+  // **With --in-use, that takes an accepted edit too,** from that file's plan to the one that's
+  // reported on, at the stage that was given.
+  claim before io.save_or_print(_, _) {
+    if files.in_use is some(file) {
+      any edits.check(in_use, edited, stage) returned _ {
+        files.stage == stage
+          and (any read_plan_in_use(source) returned plan { source == file and plan == in_use })
+          and any rollouts.apply returned applied { applied.plan == edited }
+      }
+    }
+  }
+
   rollout = read_rollout(files)
   check_edit(files, rollout.plan)
   {
@@ -133,8 +145,13 @@ fn report_refusal(reasons: [Text]) -> u8 {
 }
 
 fn main() -> u8 {
-  // **A refusal never passes for success,** or for any other failure.
-  claim (result == 1) == (rollouts.apply failed _ or Plan.new failed plans.Overlap(_))
+  // **A refusal never passes for success,** or for any other failure. An overlap is a refusal
+  // unless it's in the plan in use.
+  claim (result == 1)
+    == (rollouts.apply failed _
+      or edits.check failed edits.Breaches(_)
+      or (Plan.new failed plans.Overlap(_) and read_plan_in_use never failed))
+  claim if read_plan_in_use failed _ or edits.check failed edits.MissingStage(_) { result == 2 }
 
   options = cli.read<Options>("betagroups") catch e { return cli.report(e) }
   run(options) catch failure {

@@ -47,6 +47,7 @@ pub type Plan {
   places: List<Place>,
 }
   claim @places.size == @trials.size
+  claim has_no_repeat(@stages) and has_no_repeat(@trials.map(trial => trial.name))
   claim has_every_percent(@trials, @stages)
   claim every at, trial in @trials { @places[at] == place_of(trial.name, @exclusive) }
   claim is_each_in_one_set(@exclusive)
@@ -333,12 +334,43 @@ pub fn Plan.are_exclusive(self, a: Size, b: Size) -> Bool {
 pub fn Plan.ring_of(self, trial: Size) -> Str {
   require trial < @trials.size
 
+  spec name = @trials[trial].name
+  claim if not any set in @exclusive { set.lists(name) } { result == name }
+  claim every set in @exclusive {
+    if set.lists(name) { result == set.name }
+  }
+
   @places[trial].ring
+}
+
+// Whether the plan, as it's written, gives this slot of the trial's ring to the trial.
+pub spec fn Plan.fills(self, slot: Slot, trial: Size, stage: Size) -> Bool {
+  require trial < @trials.size and stage < @stages.size
+
+  name = @trials[trial].name
+  percent = @trials[trial].percents[stage]
+  if any set in @exclusive { set.lists(name) } {
+    any set in @exclusive { set.gives(name, percent, slot) }
+  } else {
+    slot < percent
+  }
 }
 
 // The slots that the trial fills on its ring at this stage.
 pub fn Plan.span_of(self, trial: Size, stage: Size) -> Span {
   require trial < @trials.size and stage < @stages.size
+  claim result.size == @trials[trial].percents[stage]
+  claim every slot: Slot { result.has(slot) == @fills(slot, trial, stage) } by {
+    if @places[trial].set is some(position) {
+      places.a_place_follows_the_weights(
+        @trials[trial].name,
+        @exclusive,
+        position,
+        @trials[trial].percents[stage],
+        slot,
+      )
+    }
+  }
 
   span(@trials[trial], @places[trial], stage)
 }
@@ -374,6 +406,13 @@ pub fn Plan.selects(self, checksum: i32, trial: Size, stage: Size) -> Bool {
   }
 
   span(@trials[trial], place, stage).has(slots.slot_of(checksum, place.seed))
+}
+
+pub proof fn the_ring_and_the_span_select(plan: Plan, checksum: i32, trial: Size, stage: Size) {
+  require trial < plan.trials.size and stage < plan.stages.size
+
+  spec slot = slots.slot_of(checksum, slots.seed_for(plan.ring_of(trial)))
+  claim plan.selects(checksum, trial, stage) == plan.span_of(trial, stage).has(slot)
 }
 
 // Whether this is the same trial in two plans, or in one plan twice, in the same place and with a

@@ -72,6 +72,18 @@ pub fn Span.overlaps(self, other: Span) -> Bool {
 
 // Whether this span has every slot that the other one has.
 pub fn Span.covers(self, other: Span) -> Bool {
+  claim result == every slot: Slot {
+    if other.has(slot) { @has(slot) }
+  }
+
+  // If any slot is left out, then so is the other's first, or the one just past this span's last.
+  spec past_last = Slot((@first + @size) % 100)
+  prove other.size == 0
+    or @size == 100
+    or (other.first - @first).floor_mod(100) + other.size <= @size
+    or (other.has(other.first) and not @has(other.first))
+    or (other.has(past_last) and not @has(past_last))
+
   other.size == 0
     or @size == slot_count
     or (other.first - @first).floor_mod(slot_count) + other.size <= @size
