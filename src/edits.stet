@@ -143,3 +143,28 @@ pub proof fn editing_percentages_is_accepted(in_use: Plan, edited: Plan, stage: 
 
   claim is_accepted(in_use, edited, stage)
 }
+
+// After an accepted edit, the slots only move a tester the way that the percentage went.
+pub proof fn the_selected_follow_the_percentage(
+  in_use: Plan,
+  edited: Plan,
+  checksum: i32,
+  trial: (Size, Size),
+  stage: (Size, Size),
+) {
+  require is_accepted(in_use, edited, stage)
+  require trial.0 < in_use.trials.size and trial.1 < edited.trials.size
+  require in_use.trials[trial.0].name == edited.trials[trial.1].name
+
+  spec was_in = in_use.selects(checksum, trial.0, stage.0)
+  spec is_in = edited.selects(checksum, trial.1, stage.1)
+  spec from = in_use.trials[trial.0].percents[stage.0]
+  spec to = edited.trials[trial.1].percents[stage.1]
+  claim if was_in and not is_in { to < from }
+  claim if is_in and not was_in { to > from }
+
+  prove first_breach(in_use, edited, trial.0, stage) is none
+  prove not is_reshuffled(in_use, edited, trial, stage)
+  plans.the_ring_and_the_span_select(in_use, checksum, trial.0, stage.0)
+  plans.the_ring_and_the_span_select(edited, checksum, trial.1, stage.1)
+}

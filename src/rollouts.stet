@@ -1,5 +1,6 @@
 // A plan applied to a list of testers: who was in each trial, and who is in it at each stage.
 // Testers, trials and stages are named by their positions.
+import ./edits
 import ./legacy { Legacy }
 import ./places { ExclusiveSet }
 import ./plans { Plan, Trial }
@@ -262,6 +263,67 @@ pub proof fn raising_takes_nothing_away(
     trial,
     stage,
   )
+}
+
+// Whether both have this tester, and Go gave them the same answers to the same questions.
+spec fn is_same_tester(before: Rollout, after: Rollout, tester: Size) -> Bool {
+  tester < before.testers.size
+    and tester < after.testers.size
+    and before.testers[tester] == after.testers[tester]
+    and before.go.checksums[tester] == after.go.checksums[tester]
+    and every a, first in before.plan.trials {
+      every b, second in after.plan.trials {
+        if first.name == second.name and first.old_percent == second.old_percent {
+          before.go.answers[a][tester] == after.go.answers[b][tester]
+        }
+      }
+    }
+}
+
+pub proof fn an_accepted_edit_harms_nobody(
+  before: Rollout,
+  after: Rollout,
+  tester: Size,
+  trial: Size,
+  stage: (Size, Size),
+) {
+  require edits.is_accepted(before.plan, after.plan, stage)
+  require is_same_tester(before, after, tester) and trial < before.plan.trials.size
+
+  // The old module gives nobody a trial at 0%.
+  require if before.plan.trials[trial].old_percent == 0 { not before.go.answers[trial][tester] }
+
+  // **A trial that anyone has is still in the plan.**
+  spec live = before.plan.trials[trial]
+  spec was_in = before.has(tester, trial, stage.0)
+  claim if was_in {
+    any edited in after.plan.trials { edited.name == live.name }
+  }
+
+  // **Nobody loses it unless its percentage fell, and a protected tester never does.**
+  claim every at, edited in after.plan.trials {
+    if edited.name == live.name and was_in and not after.has(tester, at, stage.1) {
+      edited.percents[stage.1] < live.percents[stage.0]
+        and before.testers[tester].status != :protected
+    }
+  }
+
+  // **Nobody gains it unless its percentage rose.**
+  claim every at, edited in after.plan.trials {
+    if edited.name == live.name and not was_in and after.has(tester, at, stage.1) {
+      edited.percents[stage.1] > live.percents[stage.0]
+    }
+  }
+
+  if after.plan.trials.find_where(edited => edited.name == live.name) is some(at) {
+    edits.the_selected_follow_the_percentage(
+      before.plan,
+      after.plan,
+      before.go.checksums[tester],
+      (trial, at),
+      stage,
+    )
+  }
 }
 
 // **Nobody is in two trials that one exclusive set lists,** whether they're protected or not.
