@@ -23,6 +23,7 @@ pub fn Breach.message(self) -> Text {
   }
 }
 
+// Whether `check` accepts the edit at these stages.
 pub spec fn is_accepted(in_use: Plan, edited: Plan, stage: (Size, Size)) -> Bool {
   stage.0 < in_use.stages.size
     and stage.1 < edited.stages.size
@@ -164,6 +165,8 @@ pub proof fn the_selected_follow_the_percentage(
   claim if is_in and not was_in { to > from }
 
   prove first_breach(in_use, edited, trial.0, stage) is none
+
+  // So one span is empty or full, or they're on one ring and the larger covers the smaller.
   prove not is_reshuffled(in_use, edited, trial, stage)
   plans.the_ring_and_the_span_select(in_use, checksum, trial.0, stage.0)
   plans.the_ring_and_the_span_select(edited, checksum, trial.1, stage.1)

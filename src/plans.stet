@@ -312,8 +312,6 @@ fn first_repeat(names: [Name]) -> Name? {
       seen.has(other) == any earlier in 0..at { names[earlier] == other }
     }
 
-    invariant has_no_repeat(names[..at])
-
     if seen.has(name) { return name }
     seen.add(name)
   }
@@ -408,6 +406,7 @@ pub fn Plan.selects(self, checksum: i32, trial: Size, stage: Size) -> Bool {
   span(@trials[trial], place, stage).has(slots.slot_of(checksum, place.seed))
 }
 
+// The check of an edit looks at the same ring and slots that pick the testers.
 pub proof fn the_ring_and_the_span_select(plan: Plan, checksum: i32, trial: Size, stage: Size) {
   require trial < plan.trials.size and stage < plan.stages.size
 
