@@ -34,6 +34,11 @@ report, and says why:
 **The testers** are a CSV file with the columns `id` and `status`. A status is `existing`,
 `protected` (an existing tester who must keep just the trials that they have today) or `new`.
 
+**Protect testers before the first stage.** A protected tester's group is all that the old module
+gave them, and nothing else. So protecting someone partway through puts them back in that group, and
+takes away any trial that only the slots gave them. No report shows that as a change, and the check
+of an edit, below, doesn't see edits to the testers.
+
 **The plan** is JSON. Each trial has the percentage that the old module gives it today, which is 0
 for a new trial, and one for each stage. `exclusive` is optional.
 
@@ -51,6 +56,12 @@ for a new trial, and one for each stage. `exclusive` is optional.
 }
 ```
 
+**In a first plan, the names and each `old_percent` are taken on trust.** Nothing compares them with
+what the old module really gives out. If one is mistyped, or a feature is left out, the old groups
+are wrong, with no warning: protected testers can lose a trial or gain one, a conflict can be missed,
+and the reports misstate who changes groups. The same goes for a trial that an edit adds. Mending the
+slip later moves testers again, and a checked edit can't change an `old_percent`.
+
 ## How slots work
 Each trial has a ring of 100 slots, and the trials in an exclusive set share one. A tester's slot
 comes from their checksum and the ring's name, by `slot_of` in src/slots.stet. A trial at N% fills N
@@ -62,13 +73,43 @@ slots, or those of trials that are at 0%, as tabs does at the last stage. A plan
 share a slot is refused.
 
 Editing a stage's percentages reshuffles nobody. But renaming a trial or a set, putting a trial in a
-set, or changing a set's order or weights moves testers, so settle those before the first stage. No
-report shows such a move, since each run sees only one plan. If a set has slots to spare, a new trial
-can be added at its end without moving anyone.
+set, or changing a set's order or weights can move testers, and no report shows such a move. If a set
+has slots to spare, a new trial can be added at its end without moving anyone.
+
+## Checking an edit
+Once testers are on a plan, edit a copy. Give any command the copy as its plan, with the plan that
+they're on as `--in-use`, and the stage that they've reached as `--at`. **An edit that's made without
+these options isn't checked,** and can take a trial from its testers even as it's raised.
+
+    sed -E 's/"weight": [0-9]+/"weight": 50/g' example/plan.json > tmp/edited.json
+    tmp/main compare tmp/edited.json example/testers.csv --in-use example/plan.json --at pilot
+
+    betagroups: at the stage pilot, the edit reshuffles sidebar
+    betagroups: the plan is refused
+
+The edited plan takes over at its stage of that name, and only that stage is compared. Each trial of
+the plan in use gets a line for the first of these that the edit does to it, and any line refuses the
+plan.
+
+1. It drops or renames the trial, whose `old_percent` or percentage at that stage is above 0. To
+   retire a trial, list it at 0%.
+2. It changes the trial's `old_percent`.
+3. It reshuffles the trial: that's at 1% to 99% in both plans, and either its ring has another name,
+   or each plan fills a slot for it that the other doesn't.
+
+So a first slot may move, if the larger group keeps all the slots of the smaller. Say tabs and sidebar
+have weights of 30 and are at 30%. To raise them to 50% and 40%, add a trial named spare at 0%, and
+list spare, sidebar and tabs with weights of 30, 50 and 20. Sidebar still starts at slot 30, and tabs
+runs from slot 80 round to 29.
+
+An accepted edit gives the same report as it does without the options, so `changes` doesn't compare
+the two plans. A plan with an overlap or a protected tester's conflict is refused for that alone. The
+exit code is 2 for one option without the other, a stage that either plan lacks, a plan in use that
+can't be read or has a mistake or an overlap, and `--out` naming the plan in use.
 
 ## What's proved
 The proofs start from the plan and the testers once they've been read, and hold whatever the Go
-module answers. They stop short of the text of a report or a message.
+module answers, unless they say otherwise. They stop short of the text of a report or a message.
 
 **Who is in a trial**
 - A trial at N% picks the testers in just N of the 100 slots. By itself it has the first N on its own
@@ -88,9 +129,9 @@ module answers. They stop short of the text of a report or a message.
 
 **Which plans are accepted**
 - A plan that has been read is accepted unless it has a mistake, two exclusive trials would share a
-  slot, or a protected tester has two exclusive trials today. A mistake is a repeated name, a wrong
-  number of percentages, a trial that's unknown or listed twice under `exclusive`, or a set named
-  after a trial that isn't in it.
+  slot, a protected tester has two exclusive trials today, or it's checked as an edit and fails. A
+  mistake is a repeated name, a wrong number of percentages, a trial that's unknown or listed twice
+  under `exclusive`, or a set named after a trial that isn't in it.
 - Trials that stay within their weights never share a slot.
 - The mistake or the overlap that's named is one that the plan really has. That the overlap is the
   first one is only tested.
@@ -98,6 +139,18 @@ module answers. They stop short of the text of a report or a message.
   and that none is listed twice, are only tested.
 - No report is printed or saved until the plan has been accepted. The exit code is 1 just when it's
   refused.
+
+**Checked edits**
+- If an edit is accepted, then at that stage nobody loses a trial whose percentage didn't fall, and
+  nobody gains one that both plans list unless its percentage rose. A protected tester loses none.
+  That's for the same list of testers, and it takes two things about Go that are only tested: it
+  gives the same answer to the same question, and it gives nobody a trial at 0%.
+- The check names each trial that's dropped, given another `old_percent` or reshuffled, and no other.
+  It names each once, for the first of those, in the order of the plan in use.
+- The check never refuses an edit to the stages' percentages alone, though an overlap still can.
+- With `--in-use`, no report is printed or saved until the check has accepted the edit at the stage
+  that `--at` names. Once the edited plan has passed by itself, a fault in the plan in use, or a stage
+  that either plan lacks, exits with 2.
 
 **What the reports are made from**
 - A tester has an exception just when they're protected and their slots disagree with the old module.
@@ -112,8 +165,9 @@ slots, the headcount and the percentages in `compare`, turning the results into 
 and that `--out` is saved all or nothing and never over an input.
 
 test/model.py compares all four commands with a separate model on 600 random plans: every row and its
-order, every figure, and every line of a refusal. Each command is also run on a million testers,
-which takes about 1.5 seconds, and so is a refusal with a million conflicts.
+order, every figure, and every line of a refusal. It also checks 1,000 random edits, and who gains or
+loses a trial in each that's accepted. Each command is run on a million testers, with and without the
+check, which takes about 1.5 seconds, and so is a refusal with a million conflicts.
 
 ## What's checked at run time
 The size of each answer from Go. Also, as the plan is read, that it has a stage, that no name is

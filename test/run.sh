@@ -61,3 +61,8 @@ expect_exit 0 "$PROGRAM" compare "$example/plan.json" "$example/testers.csv"
 sed 's/^dev,existing/dev,protected/' "$example/testers.csv" > testers
 expect_exit 1 "$PROGRAM" compare "$example/plan.json" testers
 expect_text err 'dev is protected, and has both tabs and sidebar today'
+
+# README.md's example of an edit is refused.
+sed -E 's/"weight": [0-9]+/"weight": 50/g' "$example/plan.json" > edited
+expect_exit 1 "$PROGRAM" compare edited "$example/testers.csv" --in-use "$example/plan.json" --at pilot
+expect_text err 'at the stage pilot, the edit reshuffles sidebar'
