@@ -96,8 +96,8 @@ fn check_edit(files: Files, edited: Plan) {
 }
 
 fn write_report(files: Files, report: fn(Rollout, fn([u8]) fails io.Error) fails io.Error) {
-  // **With --in-use, that takes an accepted edit too,** from that file's plan to the one that's
-  // reported on, at the stage that was given.
+  // **With --in-use, there's no report until the edit has been accepted,** from that file's plan to
+  // the one that's reported on, at the stage that was given.
   claim before io.save_or_print(_, _) {
     if files.in_use is some(file) {
       any edits.check(in_use, edited, stage) returned _ {
