@@ -9,29 +9,39 @@ None.
    `--at`. Changing another trial's percentage doesn't either.
 2. Nobody is in two trials that are declared mutually exclusive.
 3. A protected tester keeps their old group, or the plan is refused with the conflict named.
-4. The exceptions are just what it takes to keep protected testers in their old groups.
+4. The usual slots, with the exceptions applied, give exactly the members, and no exception is
+   needless.
 5. The report names everyone who changes groups, and nobody else.
-6. A trial at N% has N of the 100 slots, and the sign of a checksum favors nobody.
+6. A trial at N% has N of the 100 slots, and the sign of a checksum favors nobody's usual slot.
 7. If a checked edit is accepted, then at that stage nobody loses a trial whose percentage didn't
    fall, and nobody gains one that both plans list unless its percentage rose.
 8. An accepted, checked edit takes no trial from a protected tester.
 9. The check names every trial that the edit drops, gives another `old_percent` or reshuffles, and
    no other. It never refuses an edit to the stages' percentages alone.
+10. At or below its carry, a trial goes to no existing tester who lacks it today.
+11. At or above its carry, every existing tester who has a trial today keeps it, unless they also have
+    another carried trial of its set today.
 
 ## Other rules
 - The move from the old module to the first stage isn't a raise, even if the percentage goes up. It
-  may take a trial from any tester who isn't protected, and each such change is reported.
+  may take a trial from any tester whom neither protection nor a carry keeps in it, and each such
+  change is reported.
 - A protected tester's old group is all that the old module gave them. So they keep a trial that's at
   0%, stay out of one that's at 100%, and join no new trial, until their protection is removed.
 - The plan is the only record of the old module's features. One that it leaves out is neither
   compared nor protected, so list a retired trial with 0% at each stage. `old_percent` describes the
   old module, and isn't updated as stages pass.
 - Percentages and weights are whole numbers, and a weight is at least 1. A percentage is a share of
-  all testers, even in an exclusive set. It may go down, and the testers who joined last leave first.
+  the whole ring, even in an exclusive set. It may go down, and the testers who joined last leave
+  first.
 - Protected testers don't use up a trial's percentage, so a group can be above or below its plan.
 - A trial can be in only one exclusive set. If A excludes B and B excludes C, put all three in one.
 - A set may have a trial's name only if it lists that trial. If that trial comes first, it keeps the
-  testers that it had by itself.
+  testers that it had by itself, so long as the set brings no other carry.
+- A trial that's in no set has no weight, so its carry can be anything up to 99. A carry of `null` is
+  a mistake, like any other that isn't a whole number.
+- A carry that doesn't suit its trial or its set is named after the plan's other mistakes, and ahead
+  of any overlap. Trials come first, in plan order, and then sets.
 - Two exclusive trials are a conflict for a protected tester who has both, even if one is at 0%.
 - A refusal names the first overlap of slots, by trials and then by stage, and nothing else. If
   there's none, it names every protected tester's conflict, by trials and then by tester.
@@ -43,7 +53,7 @@ None.
 - An unknown field in the plan is a mistake, and an extra column in the testers is ignored. A field
   or a column that's repeated is a mistake.
 - IDs and names are compared byte for byte, and can't be blank or repeated. IDs with the same
-  checksum, such as Aa and BB, always share their slots.
+  checksum, such as Aa and BB, always share their usual slots.
 - A new tester has no old group, so each trial that they get at the first stage counts as joining. The
   old module's shares in `compare` leave them out.
 - A share in `compare` has one decimal place, and a tie is rounded up.
