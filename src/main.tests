@@ -4,6 +4,7 @@ import server/scenarios {
   CommandResult, check_all_or_nothing, read_file, run_command, start_command, write_file,
 }
 import ./places { ExclusiveSet, Name, Share }
+import ./seats { Carry }
 import ./slots { Percent }
 
 // The answers in these tests were worked out from this table, which was made in Python. A star
@@ -330,11 +331,17 @@ fn write_plan(
   stages: [Str],
   trials: [(Str, Int, List<Int>)],
   sets: [(Str, List<(Str, Int)>)] = [],
+  carries: [(Str, Int)] = [],
 ) {
   draft = plans.Draft {
     stages: stages.map(stage => Name(stage)),
     trials: trials.map(((name, old_percent, percents)) => {
-      plans.Trial { name, old_percent, percents: percents.map(percent => Percent(percent)) }
+      plans.Trial {
+        name,
+        old_percent,
+        percents: percents.map(percent => Percent(percent)),
+        carry: carries.first_where(pair => pair.0 == name).map(pair => Carry(pair.1)),
+      }
     }),
     exclusive: sets.map(((ring, weights)) => {
       ExclusiveSet { name: ring, trials: weights.map(((name, weight)) => Share { name, weight }) }
@@ -549,6 +556,29 @@ test "the plan in use isn't overwritten" with scenarios {
     live = read_file("live")
     expect run_checked("members --out ./live") == failed(2, "--out names one of the inputs")
     expect read_file("live") == live
+  })
+}
+
+test "a carry that doesn't suit its trial or its set is a mistake" with scenarios {
+  (old_percent, tabs_weight, carries, message): (Int, Int, List<(Str, Int)>, Str) = each(
+    (0, 60, [("tabs", 60)], "the trial tabs has a carry, but its old_percent is 0"),
+    (10, 50, [("sidebar", 41)], "the trial sidebar has a carry that's above its weight"),
+    (
+      10,
+      60,
+      [("tabs", 60), ("sidebar", 40)],
+      "the carries in the exclusive set layout add up to more than 99",
+    ),
+  )
+  with_tool(() => {
+    write_plan(
+      "plan",
+      ["pilot"],
+      [("tabs", old_percent, [10]), ("sidebar", 10, [10])],
+      [("layout", [("tabs", tabs_weight), ("sidebar", 40)])],
+      carries,
+    )
+    expect run_command("members plan testers") == failed(2, "plan: {message}")
   })
 }
 

@@ -3,12 +3,15 @@ part proofs/plans
 
 import json { Json }
 import ./places { ExclusiveSet, Name, Place, place_of }
+import ./seats { Carry }
 import ./slots { Percent, Slot, Span }
 
 pub type Stages = List<Name> where not it.is_empty(), "needs at least one stage"
 
 // `old_percent` has no default, since leaving it out by mistake would hide who has the trial today.
-pub data Trial { name: Name, old_percent: Percent, percents: List<Percent> }
+pub data Trial { name: Name, old_percent: Percent, percents: List<Percent>, carry: Carry? = none }
+
+pub Trial is Json { null_is_none = false }
 
 // A plan as it's written, before it's checked.
 pub data Draft { stages: Stages, trials: List<Trial>, exclusive: List<ExclusiveSet> = [] }
@@ -31,6 +34,32 @@ spec fn has_valid_sets(draft: Draft) -> Bool {
           and every earlier in 0..position { not draft.exclusive[earlier].lists(share.name) }
       }
   }
+}
+
+spec fn has_valid_carries(trials: [Trial], sets: [ExclusiveSet]) -> Bool {
+  (every trial in trials {
+    not has_nothing_to_carry(trial) and not outgrows_its_weight(trial, sets)
+  }) and every set in sets { total_carry(set, trials) <= 99 }
+}
+
+spec fn has_nothing_to_carry(trial: Trial) -> Bool {
+  trial.carry is not none and trial.old_percent == 0
+}
+
+spec fn outgrows_its_weight(trial: Trial, sets: [ExclusiveSet]) -> Bool {
+  trial.carry is some(carry) and any set in sets {
+    any share in set.trials { share.name == trial.name and carry > share.weight }
+  }
+}
+
+spec fn total_carry(set: ExclusiveSet, trials: [Trial]) -> Int {
+  trials.sum(trial => if set.lists(trial.name) { trial.carry else 0 } else { 0 })
+}
+
+spec fn has_no_mistake(draft: Draft) -> Bool {
+  has_valid_trials(draft)
+    and has_valid_sets(draft)
+    and has_valid_carries(draft.trials, draft.exclusive)
 }
 
 spec fn has_no_repeat(names: [Name]) -> Bool {
@@ -85,6 +114,9 @@ pub type Mistake =
   | unknown_trial(set: Text, trial: Text)
   | listed_twice(trial: Text)
   | borrowed_name(set: Text)
+  | nothing_to_carry(trial: Text)
+  | carry_above_weight(trial: Text)
+  | too_much_carried(set: Text)
 
 // Whether the draft really has this mistake.
 spec fn has_mistake(draft: Draft, mistake: Mistake) -> Bool {
@@ -100,6 +132,15 @@ spec fn has_mistake(draft: Draft, mistake: Mistake) -> Bool {
     :listed_twice(trial) => is_listed_twice(trial, draft.exclusive)
     :borrowed_name(name) => has_trial(draft, name)
       and any set in draft.exclusive { set.name == name and not set.lists(name) }
+    :nothing_to_carry(name) => any trial in draft.trials {
+      trial.name == name and has_nothing_to_carry(trial)
+    }
+    :carry_above_weight(name) => any trial in draft.trials {
+      trial.name == name and outgrows_its_weight(trial, draft.exclusive)
+    }
+    :too_much_carried(name) => any set in draft.exclusive {
+      set.name == name and total_carry(set, draft.trials) > 99
+    }
   }
 }
 
@@ -129,6 +170,9 @@ pub fn Mistake.message(self) -> Text {
     :unknown_trial(set, trial) => "the exclusive set {set} lists {trial}, which isn't a trial"
     :listed_twice(trial) => "{trial} is listed twice under exclusive, and can only be in one set"
     :borrowed_name(set) => "the exclusive set {set} has the name of a trial that isn't in it"
+    :nothing_to_carry(trial) => "the trial {trial} has a carry, but its old_percent is 0"
+    :carry_above_weight(trial) => "the trial {trial} has a carry that's above its weight"
+    :too_much_carried(set) => "the carries in the exclusive set {set} add up to more than 99"
   }
 }
 
@@ -177,13 +221,13 @@ pub fn parse(source: [u8]) -> Plan { Plan(json.decode_strict<Draft>(source)) }
 
 pub fn Plan.new(draft: Draft) -> Plan {
   // **Every valid plan is accepted,** and no other.
-  claim succeeds == (has_valid_trials(draft) and has_valid_sets(draft) and has_no_overlap(draft))
+  claim succeeds == (has_no_mistake(draft) and has_no_overlap(draft))
 
   // **The overlap that a refusal names is real.**
   claim if fails Overlap(overlap) { has_overlap(draft, overlap) }
 
   // **A mistake is reported just when there is one,** and it's one that the draft has.
-  claim (fails Mistake(_)) == not (has_valid_trials(draft) and has_valid_sets(draft))
+  claim (fails Mistake(_)) == not has_no_mistake(draft)
   claim if fails Mistake(mistake) { has_mistake(draft, mistake) }
 
   claim if succeeds {
@@ -194,6 +238,7 @@ pub fn Plan.new(draft: Draft) -> Plan {
 
   check_trials(draft)
   check_sets(draft)
+  check_carries(draft)
   trial_places = draft.trials.map(trial => place_of(trial.name, draft.exclusive))
   proof rivals_are_apart_unless_they_overlap(draft, trial_places)
   check_overlaps(draft, trial_places)
@@ -273,6 +318,27 @@ fn check_sets(draft: Draft) {
 
       if not names.has(share.name) { fail Mistake.unknown_trial(set.name, share.name) }
     }
+  }
+}
+
+fn check_carries(draft: Draft) {
+  claim succeeds == has_valid_carries(draft.trials, draft.exclusive)
+  claim if fails mistake { has_mistake(draft, mistake) }
+
+  carriers = draft.trials.filter(trial => trial.carry is not none)
+  for trial in carriers {
+    if trial.old_percent == 0 { fail Mistake.nothing_to_carry(trial.name) }
+    for set in draft.exclusive {
+      if set.trials.any(share => share.name == trial.name and share.weight < (trial.carry else 0)) {
+        fail Mistake.carry_above_weight(trial.name)
+      }
+    }
+  }
+
+  // A tester who has none of a set's carried trials needs a slot to sit in.
+  for set in draft.exclusive {
+    total = carriers.sum(trial => if set.lists(trial.name) { trial.carry else 0 } else { 0 })
+    if total >= slots.slot_count { fail Mistake.too_much_carried(set.name) }
   }
 }
 

@@ -135,3 +135,45 @@ test "rivals that fill their ring have every tester just once" (checksum: i32) {
   plan = rivals_at(30, 70)
   expect plan.selects(checksum, 0, 1) != plan.selects(checksum, 1, 1)
 }
+
+test "a carry is a whole number from 1 to 99" {
+  before = `{"stages": ["a"], "trials": [{"name": "x", "old_percent": 5, "percents": [0], "carry": `
+  for carry in [1, 99] {
+    expect parse(before + "{carry}" + "}]}").trials[0].carry == carry
+  }
+
+  for carry in ["0", "100", "-1", "1.5", `"60"`, "true", "null"] {
+    expect parse(before + carry + "}]}") fails json.Error { path: "trials[0].carry", .. }
+  }
+}
+
+fn carrying(name: Name, carry: Carry?, percent: Percent = 0) -> Trial {
+  Trial { name, old_percent: 10, percents: [percent], carry }
+}
+
+test "a carry needs an old_percent above 0" {
+  trials: List<Trial> = [Trial { ..carrying("x", 1), old_percent: 0 }]
+  expect Plan(Draft { stages: ["a"], trials }) fails Mistake.nothing_to_carry("x")
+}
+
+// The trials x and y have 30 and 70 slots, and z is by itself.
+fn rivals_carrying(x: Carry?, y: Carry?, percent: Percent = 0) -> Plan {
+  Plan(Draft {
+    stages: ["a"],
+    trials: [carrying("y", y, percent), carrying("z", 99), carrying("x", x, percent)],
+    exclusive: [set("s", [("x", 30), ("y", 70)])],
+  })
+}
+
+test "a carry is at most its trial's weight, and a set's carries leave a slot over" {
+  expect rivals_carrying(30, 69).are_exclusive(0, 2)
+  expect rivals_carrying(none, 70).are_exclusive(0, 2)
+  expect rivals_carrying(31, none) fails Mistake.carry_above_weight("x")
+  expect rivals_carrying(30, 70) fails Mistake.too_much_carried("s")
+}
+
+test "a trial's carry is named ahead of its set's, and both ahead of an overlap" {
+  expect rivals_carrying(31, 71, 50) fails Mistake.carry_above_weight("y")
+  expect rivals_carrying(30, 70, 50) fails Mistake.too_much_carried("s")
+  expect rivals_carrying(30, 69, 50) fails Overlap { .. }
+}
