@@ -24,7 +24,7 @@ type Command =
   | compare(Files)     // show each group's size, from the old module to the last stage
   | changes(Files)     // list who joins or leaves each trial at each stage
   | members(Files)     // list who is in each trial at each stage
-  | exceptions(Files)  // list what keeps protected testers in their old groups
+  | exceptions(Files)  // list whose groups differ from what their usual slots give
 
 data Files {
   plan: cli.File,     // the rollout plan, in JSON

@@ -559,6 +559,110 @@ test "the plan in use isn't overwritten" with scenarios {
   })
 }
 
+fn with_ten_testers(scene: fn()) {
+  with_tool(() => {
+    write_file(
+      "testers",
+      testers_csv.replace("hana", "eli,existing\nfay,existing\ngus,existing\nhana")
+        + "\nivan,new\njo,existing",
+    )
+    scene()
+  })
+}
+
+// Dark-mode is below its carry, then at it, and then above it.
+fn write_carried_dark_mode() {
+  write_plan("plan", ["pilot", "even", "wide"], [("dark-mode", 20, [24, 60, 72])], carries: [
+    ("dark-mode", 60),
+  ])
+}
+
+test "a carry gives today's testers the first places in a trial" with scenarios {
+  with_ten_testers(() => {
+    write_carried_dark_mode()
+    expect run_command("members plan testers") == printed([
+      "stage,trial,tester",
+      "pilot,dark-mode,ann",
+      "pilot,dark-mode,gus",
+      "pilot,dark-mode,jo",
+      "even,dark-mode,ann",
+      "even,dark-mode,cleo",
+      "even,dark-mode,gus",
+      "even,dark-mode,hana",
+      "even,dark-mode,ivan",
+      "even,dark-mode,jo",
+      "wide,dark-mode,ann",
+      "wide,dark-mode,bob",
+      "wide,dark-mode,cleo",
+      "wide,dark-mode,fay",
+      "wide,dark-mode,gus",
+      "wide,dark-mode,hana",
+      "wide,dark-mode,ivan",
+      "wide,dark-mode,jo",
+    ])
+  })
+}
+
+test "an existing tester has an exception where their seat and usual slot disagree" with scenarios {
+  with_ten_testers(() => {
+    write_carried_dark_mode()
+    expect run_command("exceptions plan testers") == printed([
+      "stage,trial,tester,exception",
+      "pilot,dark-mode,ann,include",
+      "pilot,dark-mode,bob,exclude",
+      "pilot,dark-mode,fay,exclude",
+      "even,dark-mode,ann,include",
+      "even,dark-mode,bob,exclude",
+      "even,dark-mode,eli,exclude",
+      "even,dark-mode,fay,exclude",
+      "wide,dark-mode,dev,exclude",
+      "wide,dark-mode,eli,exclude",
+    ])
+  })
+}
+
+test "a carry seats testers for its rivals too, even once its trial is at 0%" with scenarios {
+  with_ten_testers(() => {
+    write_plan(
+      "plan",
+      ["pilot", "wide", "final"],
+      [("tabs", 10, [10, 50, 80]), ("sidebar", 10, [20, 50, 0])],
+      [("layout", [("tabs", 50), ("sidebar", 50)])],
+      [("sidebar", 30)],
+    )
+    expect run_command("changes plan testers") == printed([
+      "stage,trial,tester,change",
+      "pilot,tabs,dev,leaves",
+      "pilot,tabs,eli,leaves",
+      "pilot,tabs,fay,leaves",
+      "pilot,tabs,jo,leaves",
+      "pilot,sidebar,cleo,leaves",
+      "pilot,sidebar,eli,leaves",
+      "pilot,sidebar,gus,leaves",
+      "pilot,sidebar,hana,joins",
+      "pilot,sidebar,jo,leaves",
+      "wide,tabs,fay,joins",
+      "wide,tabs,ivan,joins",
+      "wide,sidebar,cleo,joins",
+      "wide,sidebar,eli,joins",
+      "wide,sidebar,gus,joins",
+      "wide,sidebar,jo,joins",
+      "final,tabs,cleo,joins",
+      "final,tabs,dev,joins",
+      "final,tabs,eli,joins",
+      "final,tabs,gus,joins",
+      "final,tabs,hana,joins",
+      "final,tabs,jo,joins",
+      "final,sidebar,cleo,leaves",
+      "final,sidebar,dev,leaves",
+      "final,sidebar,eli,leaves",
+      "final,sidebar,gus,leaves",
+      "final,sidebar,hana,leaves",
+      "final,sidebar,jo,leaves",
+    ])
+  })
+}
+
 test "a carry that doesn't suit its trial or its set is a mistake" with scenarios {
   (old_percent, tabs_weight, carries, message): (Int, Int, List<(Str, Int)>, Str) = each(
     (0, 60, [("tabs", 60)], "the trial tabs has a carry, but its old_percent is 0"),

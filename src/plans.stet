@@ -3,7 +3,7 @@ part proofs/plans
 
 import json { Json }
 import ./places { ExclusiveSet, Name, Place, place_of }
-import ./seats { Carry }
+import ./seats { Carried, Carry }
 import ./slots { Percent, Slot, Span }
 
 pub type Stages = List<Name> where not it.is_empty(), "needs at least one stage"
@@ -74,8 +74,9 @@ pub type Plan {
   pub readonly trials: List<Trial>,
   pub readonly exclusive: List<ExclusiveSet>,
   places: List<Place>,
+  carried: List<List<Carried>>,  // for each trial, what's carried on its ring
 }
-  claim @places.size == @trials.size
+  claim @places.size == @trials.size and @carried.size == @trials.size
   claim has_no_repeat(@stages) and has_no_repeat(@trials.map(trial => trial.name))
   claim has_every_percent(@trials, @stages)
   claim every at, trial in @trials { @places[at] == place_of(trial.name, @exclusive) }
@@ -242,11 +243,13 @@ pub fn Plan.new(draft: Draft) -> Plan {
   trial_places = draft.trials.map(trial => place_of(trial.name, draft.exclusive))
   proof rivals_are_apart_unless_they_overlap(draft, trial_places)
   check_overlaps(draft, trial_places)
+  carried = carried_by_ring(draft.trials, trial_places)
   Plan {
     stages: draft.stages,
     trials: draft.trials,
     exclusive: draft.exclusive,
     places: trial_places,
+    carried,
   }
 }
 
@@ -368,6 +371,24 @@ fn span(trial: Trial, place: Place, stage: Size) -> Span {
   Span { first: place.first, size: trial.percents[stage] }
 }
 
+fn carried_by_ring(trials: [Trial], trial_places: [Place]) -> List<List<Carried>> {
+  require trial_places.size == trials.size
+
+  var all = List<Carried>()
+  for at, trial in trials {
+    size = trial.carry else continue
+    all.push(Carried { trial: at, span: Span { first: trial_places[at].first, size } })
+  }
+
+  List.filled_by(trials.size, at => {
+    all
+      .filter(
+        other => other.trial == at or trial_places[at].is_in_set_with(trial_places[other.trial])
+      )
+      .sorted_by(other => other.span.first)
+  })
+}
+
 fn first_repeat(names: [Name]) -> Name? {
   claim (result is none) == has_no_repeat(names)
   claim if result is some(name) { is_repeated(name, names) }
@@ -439,7 +460,21 @@ pub fn Plan.span_of(self, trial: Size, stage: Size) -> Span {
   span(@trials[trial], @places[trial], stage)
 }
 
-// Whether the slots put a tester with this checksum in the trial.
+// The slots that trials carry on this trial's ring, in rising order.
+pub fn Plan.carried_on_ring(self, trial: Size) -> [Carried] {
+  require trial < @trials.size
+
+  @carried[trial]
+}
+
+pub fn Plan.usual_slot(self, checksum: i32, trial: Size) -> Slot {
+  require trial < @trials.size
+  claim result == slots.slot_of(checksum, slots.seed_for(@ring_of(trial)))
+
+  slots.slot_of(checksum, @places[trial].seed)
+}
+
+// Whether the trial fills the usual slot of a tester with this checksum.
 pub fn Plan.selects(self, checksum: i32, trial: Size, stage: Size) -> Bool {
   require trial < @trials.size and stage < @stages.size
 

@@ -177,3 +177,13 @@ test "a trial's carry is named ahead of its set's, and both ahead of an overlap"
   expect rivals_carrying(30, 70, 50) fails Mistake.too_much_carried("s")
   expect rivals_carrying(30, 69, 50) fails Overlap { .. }
 }
+
+test "a ring's carried slots come in rising order, whatever the order of the trials" {
+  plan = rivals_carrying(20, 69)
+  expect plan.carried_on_ring(each(0, 2)) == [
+    Carried { trial: 2, span: Span { first: 0, size: 20 } },
+    Carried { trial: 0, span: Span { first: 30, size: 69 } },
+  ]
+  expect plan.carried_on_ring(1) == [Carried { trial: 1, span: Span { first: 0, size: 99 } }]
+  expect rivals_carrying(none, none).carried_on_ring(0).is_empty()
+}

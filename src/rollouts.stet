@@ -4,6 +4,8 @@ import ./edits
 import ./legacy { Legacy }
 import ./places { ExclusiveSet }
 import ./plans { Plan, Trial }
+import ./seats
+import ./slots { Slot }
 import ./testers { Tester }
 
 // What the Go module says. Both have an item for each tester, and `answers` has that for each
@@ -191,40 +193,58 @@ pub fn Rollout.had(self, tester: Size, trial: Size) -> Bool {
   @testers[tester].status != :new and @go.answers[trial][tester]
 }
 
+// Where the tester sits on the trial's ring. No stage goes into that.
+fn Rollout.seat(self, tester: Size, trial: Size) -> Slot {
+  require tester < @testers.size and trial < @plan.trials.size
+
+  usual = @plan.usual_slot(@go.checksums[tester], trial)
+  ring = @plan.carried_on_ring(trial)
+  if ring.is_empty() or @testers[tester].status != :existing { return usual }
+  seats.seat(usual, ring, carrier => @go.answers[carrier][tester])
+}
+
 // Whether the tester is in the trial at this stage.
 pub fn Rollout.has(self, tester: Size, trial: Size, stage: Size) -> Bool {
   require tester < @testers.size and trial < @plan.trials.size and stage < @plan.stages.size
 
-  // **A protected tester keeps their old group,** and anyone else follows the slots.
+  // **A protected tester keeps their old group,** and anyone else has the trial that fills their
+  // seat.
   claim result
     == if @testers[tester].status == :protected {
       @go.answers[trial][tester]
     } else {
-      @plan.selects(@go.checksums[tester], trial, stage)
+      @plan.fills(@seat(tester, trial), trial, stage)
     }
 
   if @testers[tester].status == :protected { return @had(tester, trial) }
-  @is_selected(tester, trial, stage)
+  @plan.span_of(trial, stage).has(@seat(tester, trial))
 }
 
-// What the slots say, before any protection.
+// What the usual slot gives, which is all that the tool that serves trials knows.
 fn Rollout.is_selected(self, tester: Size, trial: Size, stage: Size) -> Bool {
   @plan.selects(@go.checksums[tester], trial, stage)
 }
 
 pub type Exception = include | exclude
 
-// What has to override the slots, so that a protected tester keeps their old group.
+// What has to override the usual slot, for a tester who is protected or sits elsewhere.
 pub fn Rollout.exception(self, tester: Size, trial: Size, stage: Size) -> Exception? {
   require tester < @testers.size and trial < @plan.trials.size and stage < @plan.stages.size
 
-  // **The exceptions are just what's needed.** Only a protected tester has one, and only where the
-  // slots disagree with the old module.
+  // **The usual slots, with the exceptions applied, give exactly the members,** and each exception
+  // overturns what the usual slot gives.
+  spec is_in_slots = @plan.selects(@go.checksums[tester], trial, stage)
+  claim @has(tester, trial, stage) == (result == :include or (is_in_slots and result != :exclude))
+  claim if result is some(exception) { (exception == :exclude) == is_in_slots }
+
+  // Without a carry on the ring, only a protected tester has one, and only where the slots disagree
+  // with the old module. A new tester never does.
   spec is_protected = @testers[tester].status == :protected
   spec was_in = @go.answers[trial][tester]
-  spec is_in_slots = @plan.selects(@go.checksums[tester], trial, stage)
-  claim (result == :include) == (is_protected and was_in and not is_in_slots)
-  claim (result == :exclude) == (is_protected and not was_in and is_in_slots)
+  claim if @testers[tester].status != :existing or @plan.carried_on_ring(trial).is_empty() {
+    (result == :include) == (is_protected and was_in and not is_in_slots)
+      and (result == :exclude) == (is_protected and not was_in and is_in_slots)
+  }
 
   is_member = @has(tester, trial, stage)
   if is_member == @is_selected(tester, trial, stage) { return none }

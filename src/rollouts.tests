@@ -1,5 +1,6 @@
 import ./places { Share }
 import ./plans { Draft, Trial }
+import ./seats { Carry }
 import ./slots { Percent }
 
 test "a new tester has no old group" {
@@ -56,4 +57,50 @@ test "each pair that a protected tester can't keep is a conflict" {
   }
 
   panic("the plan was accepted")
+}
+
+fn crowd() -> List<Tester> {
+  List.filled_by(600, n => Tester {
+    id: "tester-{n}",
+    status: if n % 3 == 0 { :new } else { :existing },
+  })
+}
+
+test "a trial at its carry has just today's testers, and new ones by their usual slots" (
+  carry: Carry,
+) {
+  draft = Draft {
+    stages: ["a"],
+    trials: [Trial { name: "x", old_percent: 20, percents: [carry], carry }],
+  }
+
+  rollout = apply(Plan(draft), crowd())
+  for tester, person in rollout.testers {
+    expect rollout.has(tester, 0, 0)
+      == if person.status == :new {
+        rollout.is_selected(tester, 0, 0)
+      } else {
+        rollout.had(tester, 0)
+      }
+  }
+}
+
+test "rivals at their carries give each of today's testers just one that they had" {
+  (x, y): (Carry, Carry) = each((1, 1), (60, 39), (1, 40))
+  trials: List<Trial> = [
+    Trial { name: "y", old_percent: 10, percents: [y], carry: y },
+    Trial { name: "x", old_percent: 10, percents: [x], carry: x },
+  ]
+  set = ExclusiveSet {
+    name: "s",
+    trials: [Share { name: "x", weight: 60 }, Share { name: "y", weight: 40 }],
+  }
+
+  rollout = apply(Plan(Draft { stages: ["a"], trials, exclusive: [set] }), crowd())
+  for tester, person in rollout.testers {
+    if person.status == :new { continue }
+    had = [0, 1].filter(trial => rollout.had(tester, trial))
+    has = [0, 1].filter(trial => rollout.has(tester, trial, 0))
+    expect has.size == min(had.size, 1) and has.all(trial => had.has(trial))
+  }
 }
