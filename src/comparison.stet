@@ -76,6 +76,14 @@ pub fn old_size(rollout: Rollout, trial: Size) -> Int {
   count_testers(rollout, tester => rollout.had(tester, trial))
 }
 
+pub fn count_seated(rollout: Rollout, trial: Size) -> Int {
+  require trial < rollout.plan.trials.size
+  claim result
+    == range_list(0, rollout.testers.size).count(tester => rollout.is_seated(tester, trial))
+
+  count_testers(rollout, tester => rollout.is_seated(tester, trial))
+}
+
 // How many testers join or leave at least one trial at this stage.
 pub fn count_changed(rollout: Rollout, stage: Size) -> Int {
   require stage < rollout.plan.stages.size

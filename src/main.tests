@@ -663,6 +663,40 @@ test "a carry seats testers for its rivals too, even once its trial is at 0%" wi
   })
 }
 
+test "compare ends with each carry, and the share that's seated in it" with scenarios {
+  with_ten_testers(() => {
+    write_plan(
+      "plan",
+      ["pilot", "final"],
+      [("sidebar", 10, [40, 0]), ("dark-mode", 20, [20, 100]), ("tabs", 10, [40, 100])],
+      [("layout", [("tabs", 60), ("sidebar", 40)])],
+      [("sidebar", 40), ("tabs", 40)],
+    )
+    expect run_command("compare plan testers") == printed([
+      "testers: 2 new, 7 existing, 1 protected",
+      "",
+      "trial      stage  planned  actual  members  joined  left  exceptions",
+      "sidebar    (old)      10%   75.0%        6",
+      "sidebar    pilot      40%   60.0%        6       1     1           1",
+      "sidebar    final       0%   10.0%        1       0     5           1",
+      "dark-mode  (old)      20%   50.0%        4",
+      "dark-mode  pilot      20%   40.0%        4       2     2           1",
+      "dark-mode  final     100%  100.0%       10       6     0           0",
+      "tabs       (old)      10%   62.5%        5",
+      "tabs       pilot      40%   40.0%        4       1     2           1",
+      "tabs       final     100%   90.0%        9       5     0           1",
+      "",
+      "stage  testers who change groups",
+      "pilot                          8",
+      "final                          7",
+      "",
+      "trial    carry  seated",
+      "sidebar    40%   57.1%",
+      "tabs       40%   42.9%",
+    ])
+  })
+}
+
 test "a carry that doesn't suit its trial or its set is a mistake" with scenarios {
   (old_percent, tabs_weight, carries, message): (Int, Int, List<(Str, Int)>, Str) = each(
     (0, 60, [("tabs", 60)], "the trial tabs has a carry, but its old_percent is 0"),

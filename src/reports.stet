@@ -8,6 +8,7 @@ import ./testers { Status }
 
 pub fn compare(rollout: Rollout, add: fn([u8]) fails io.Error) {
   add("{headcount(rollout)}\n\n{size_table(rollout)}\n{stage_table(rollout)}")
+  if rollout.plan.trials.any(trial => trial.carry is not none) { add("\n{carry_table(rollout)}") }
 }
 
 fn headcount(rollout: Rollout) -> Text {
@@ -58,6 +59,17 @@ fn stage_table(rollout: Rollout) -> Text {
   }
 
   unicode.format_table(rows, [:left, :right])
+}
+
+fn carry_table(rollout: Rollout) -> Text {
+  existing = rollout.testers.count(tester => tester.status == :existing)
+  var rows: List<List<Text>> = [["trial", "carry", "seated"]]
+  for trial, details in rollout.plan.trials {
+    carry = details.carry else continue
+    rows.push([details.name, "{carry}%", share(comparison.count_seated(rollout, trial), existing)])
+  }
+
+  unicode.format_table(rows, [:left, :right, :right])
 }
 
 type Percentage = Decimal(1)

@@ -203,6 +203,15 @@ fn Rollout.seat(self, tester: Size, trial: Size) -> Slot {
   seats.seat(usual, ring, carrier => @go.answers[carrier][tester])
 }
 
+// Whether this is an existing tester who sits in one of the trial's carried slots.
+pub fn Rollout.is_seated(self, tester: Size, trial: Size) -> Bool {
+  require tester < @testers.size and trial < @plan.trials.size
+
+  if @testers[tester].status != :existing { return false }
+  seat = @seat(tester, trial)
+  @plan.carried_on_ring(trial).any(carried => carried.trial == trial and carried.span.has(seat))
+}
+
 // Whether the tester is in the trial at this stage.
 pub fn Rollout.has(self, tester: Size, trial: Size, stage: Size) -> Bool {
   require tester < @testers.size and trial < @plan.trials.size and stage < @plan.stages.size
