@@ -118,6 +118,7 @@ fn is_reshuffled(in_use: Plan, edited: Plan, trial: (Size, Size), stage: (Size, 
     == (1 <= in_use.trials[trial.0].percents[stage.0] <= 99
       and 1 <= edited.trials[trial.1].percents[stage.1] <= 99
       and (in_use.ring_of(trial.0) != edited.ring_of(trial.1)
+        or not plans.has_same_carries(in_use, edited, trial)
         or ((any slot: Slot {
           in_use.fills(slot, trial.0, stage.0) and not edited.fills(slot, trial.1, stage.1)
         })
@@ -132,6 +133,21 @@ fn is_reshuffled(in_use: Plan, edited: Plan, trial: (Size, Size), stage: (Size, 
   if before.size is 0 | 100 or after.size is 0 | 100 { return false }
   in_use.ring_of(trial.0) != edited.ring_of(trial.1)
     or not (before.covers(after) or after.covers(before))
+    or loses_a_carry(in_use, edited, trial)
+    or loses_a_carry(edited, in_use, (trial.1, trial.0))
+}
+
+// Whether some trial on the ring carries a slot there in one plan, and doesn't in the other.
+fn loses_a_carry(from: Plan, to: Plan, trial: (Size, Size)) -> Bool {
+  require trial.0 < from.trials.size and trial.1 < to.trials.size
+  claim result == not plans.keeps_carries(from, to, trial)
+
+  not from.carried_on_ring(trial.0).all(carried => {
+    to.carried_on_ring(trial.1).any(other => {
+      other.span.covers(carried.span)
+        and to.trials[other.trial].name == from.trials[carried.trial].name
+    })
+  })
 }
 
 // **An edit to the stages' percentages alone is never refused.**
@@ -139,7 +155,9 @@ pub proof fn editing_percentages_is_accepted(in_use: Plan, edited: Plan, stage: 
   require stage.0 < in_use.stages.size and stage.1 < edited.stages.size
   require in_use.exclusive == edited.exclusive and in_use.trials.size == edited.trials.size
   require every at, trial in in_use.trials {
-    edited.trials[at].name == trial.name and edited.trials[at].old_percent == trial.old_percent
+    edited.trials[at].name == trial.name
+      and edited.trials[at].old_percent == trial.old_percent
+      and edited.trials[at].carry == trial.carry
   }
 
   claim is_accepted(in_use, edited, stage)

@@ -1,5 +1,6 @@
 import ./places { ExclusiveSet, Name, Share }
 import ./plans { Draft, Trial }
+import ./seats { Carry }
 import ./slots { Slot }
 
 fn trial(name: Name, old_percent: Percent, percent: Percent) -> Trial {
@@ -110,4 +111,69 @@ test "the stage is found by its name in each plan, and no other is compared" {
 
 test "a blank stage, as from an unset shell variable, is one that the plans lack" {
   expect check(plan_of([]), plan_of([]), each("", " ")) fails MissingStage.in_use
+}
+
+fn carrier(name: Name, carry: Carry?, percent: Percent = 0) -> Trial {
+  Trial { ..trial(name, 10, percent), carry }
+}
+
+// The trials that are listed share the ring s, with 20 slots each.
+fn on_ring(listed: [Name], take trials: List<Trial>) -> Plan {
+  plan_of(trials, [
+    ExclusiveSet { name: "s", trials: listed.map(name => Share { name, weight: 20 }) },
+  ])
+}
+
+fn is_x_reshuffled_both_ways(a: Plan, b: Plan) -> Bool {
+  breaches_of(a, b) == [:reshuffles("x", "pilot")]
+    and breaches_of(b, a) == [:reshuffles("x", "pilot")]
+}
+
+test "gaining, losing or changing a carry reshuffles a trial, unless it's at 0% or 100%" {
+  carry: Carry? = each(none, 59, 61)
+  in_use = plan_of([carrier("x", 60, 30)])
+  expect is_x_reshuffled_both_ways(in_use, plan_of([carrier("x", carry, 30)]))
+
+  all_or_none = plan_of([carrier("x", carry, each(0, 100))])
+  expect breaches_of(in_use, all_or_none) == [] and breaches_of(all_or_none, in_use) == []
+}
+
+test "a trial is reshuffled when a rival's carried slots move, or change hands" {
+  trials: List<Trial> = [carrier("x", none, 20), carrier("y", 10), carrier("z", each(none, 10))]
+  expect is_x_reshuffled_both_ways(
+    on_ring(["x", "y", "z"], trials),
+    on_ring(["x", "z", "y"], trials),
+  )
+}
+
+test "a trial is reshuffled when another joins or leaves its ring with a carry" {
+  trials: List<Trial> = [carrier("x", none, 20), carrier("y", 10)]
+  expect is_x_reshuffled_both_ways(on_ring(["x"], trials), on_ring(["x", "y"], trials))
+  expect breaches_of(on_ring(["x"], [trials[0]]), on_ring(["x", "y"], trials))
+    == [:reshuffles("x", "pilot")]
+  expect breaches_of(on_ring(["x", "y"], trials), on_ring(["x"], [trials[0]]))
+    == [:reshuffles("x", "pilot"), :drops("y")]
+}
+
+test "a trial's own carry can't move, even if its larger span covers the smaller" {
+  expect is_x_reshuffled_both_ways(
+    on_ring(["x", "y"], [carrier("x", 10, 50), carrier("y", none)]),
+    on_ring(["y", "x"], [carrier("x", 10, 10), carrier("y", none)]),
+  )
+}
+
+test "an edit may change percentages, the trials' order, and the carries on other rings" {
+  in_use = on_ring(["x", "y"], [carrier("x", 5, 10), carrier("y", 20, 20), carrier("z", 7)])
+  edited = on_ring(
+    ["x", "y", "w"],
+    [carrier("z", 8), carrier("w", none), carrier("y", 20, 3), carrier("x", 5, 20)],
+  )
+  expect breaches_of(in_use, edited) == [] and breaches_of(edited, in_use) == [:drops("w")]
+}
+
+test "a carried rival's new old_percent is named for that trial alone" {
+  x = carrier("x", none, 20)
+  edited = on_ring(["x", "y"], [x, Trial { ..carrier("y", 10), old_percent: 11 }])
+  expect breaches_of(on_ring(["x", "y"], [x, carrier("y", 10)]), edited)
+    == [:changes_old_percent("y", 10, 11)]
 }

@@ -720,6 +720,59 @@ test "a carry that doesn't suit its trial or its set is a mistake" with scenario
   })
 }
 
+test "changing the carry of a rival at 0% reshuffles a trial" with scenarios {
+  with_ten_testers(() => {
+    for (file, tabs, carry) in [("live", 30, 30), ("plan", 40, 31)] {
+      write_plan(
+        file,
+        ["pilot"],
+        [("tabs", 10, [tabs]), ("sidebar", 10, [0])],
+        [("layout", [("tabs", 60), ("sidebar", 40)])],
+        [("sidebar", carry)],
+      )
+    }
+
+    expect run_checked("members") == refused(["at the stage pilot, the edit reshuffles tabs"])
+  })
+}
+
+test "a carried trial may head a set of its name, and one at 0% may gain a carry" with scenarios {
+  with_tool(() => {
+    write_file("testers", "id,status\nbob,protected\nhana,new\nivan,new\n")
+    write_plan(
+      "live",
+      ["pilot"],
+      [("dark-mode", 20, [20]), ("tabs", 10, [0]), ("sidebar", 10, [0])],
+      carries: [("dark-mode", 60)],
+    )
+    write_plan(
+      "plan",
+      ["pilot"],
+      [("dark-mode", 20, [50]), ("tabs", 10, [30]), ("sidebar", 10, [0])],
+      [("dark-mode", [("dark-mode", 60), ("sidebar", 40)])],
+      [("dark-mode", 60), ("tabs", 55)],
+    )
+    expect run_checked("compare") == printed([
+      "testers: 2 new, 0 existing, 1 protected",
+      "",
+      "trial      stage  planned  actual  members  joined  left  exceptions",
+      "dark-mode  (old)      20%    0.0%        0",
+      "dark-mode  pilot      50%   66.7%        2       2     0           1",
+      "tabs       (old)      10%  100.0%        1",
+      "tabs       pilot      30%   33.3%        1       0     0           0",
+      "sidebar    (old)      10%    0.0%        0",
+      "sidebar    pilot       0%    0.0%        0       0     0           0",
+      "",
+      "stage  testers who change groups",
+      "pilot                          2",
+      "",
+      "trial      carry  seated",
+      "dark-mode    60%       -",
+      "tabs         55%       -",
+    ])
+  })
+}
+
 // Changes one byte of a valid input, or truncates the input there.
 test "a damaged input is read or refused, without a panic or a hang" (
   position: u16,

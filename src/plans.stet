@@ -460,6 +460,47 @@ pub fn Plan.span_of(self, trial: Size, stage: Size) -> Span {
   span(@trials[trial], @places[trial], stage)
 }
 
+pub spec fn Plan.shares_a_ring(self, a: Size, b: Size) -> Bool {
+  require a < @trials.size and b < @trials.size
+
+  a == b or any set in @exclusive { set.lists(@trials[a].name) and set.lists(@trials[b].name) }
+}
+
+// Whether the plan, as it's written, has the trial carry this slot of its ring.
+pub spec fn Plan.carries(self, slot: Slot, trial: Size) -> Bool {
+  require trial < @trials.size
+
+  name = @trials[trial].name
+  carry = @trials[trial].carry else return false
+  if any set in @exclusive { set.lists(name) } {
+    any set in @exclusive { set.gives(name, carry, slot) }
+  } else {
+    slot < carry
+  }
+}
+
+// Whether each slot that's carried on a trial's ring in one plan is carried on a trial's ring in
+// another, by a trial of the same name.
+pub spec fn keeps_carries(from: Plan, to: Plan, trial: (Size, Size)) -> Bool {
+  require trial.0 < from.trials.size and trial.1 < to.trials.size
+
+  every a, carrier in from.trials {
+    every slot: Slot {
+      if from.shares_a_ring(trial.0, a) and from.carries(slot, a) {
+        any b, other in to.trials {
+          other.name == carrier.name and to.shares_a_ring(trial.1, b) and to.carries(slot, b)
+        }
+      }
+    }
+  }
+}
+
+pub spec fn has_same_carries(before: Plan, after: Plan, trial: (Size, Size)) -> Bool {
+  require trial.0 < before.trials.size and trial.1 < after.trials.size
+
+  keeps_carries(before, after, trial) and keeps_carries(after, before, (trial.1, trial.0))
+}
+
 // The slots that trials carry on this trial's ring, in rising order.
 pub fn Plan.carried_on_ring(self, trial: Size) -> [Carried] {
   require trial < @trials.size
