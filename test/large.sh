@@ -43,6 +43,22 @@ test "$(grep ',leaves$' changes | grep -vc -e '^pilot,' -e '^final,sidebar,')" -
 # Nobody has both of the exclusive trials at one stage.
 test -z "$(grep -E ',(tabs|sidebar),' members | cut -d, -f1,3 | LC_ALL=C sort | uniq -d)"
 
+# Dark-mode's carry is near the share that has it today, and that of tabs is far below.
+sed -e 's/\[20, 50, 90\]/[20, 60, 90], "carry": 60/' -e 's/\[10, 60, 100\]/&, "carry": 10/' \
+  plan > carried
+for command in compare changes members exceptions; do
+  "$PROGRAM" "$command" carried testers --in-use carried --at wide --out "$command"
+done
+test "$(total 5)" -eq "$(grep -c ,tester- members)"
+test "$(total 8)" -eq "$(grep -c ,tester- exceptions)"
+test -z "$(grep -E ',(tabs|sidebar),' members | cut -d, -f1,3 | LC_ALL=C sort | uniq -d)"
+
+# At its carry, each trial has just today's testers. Dark-mode stays within a point of its plan.
+figure() { awk -v trial="$1" -v stage="$2" "\$1 == trial && \$2 == stage { print \$$3 }" compare; }
+test "$(grep -c -e '^pilot,tabs,' -e '^pilot,dark-mode,.*,joins$' changes)" -eq 0
+test "$(figure dark-mode wide 5)" -eq "$(figure dark-mode '(old)' 5)"
+test "$(awk 'NF == 8 && $1 == "dark-mode" && ($3 - $4) ^ 2 < 1' compare | wc -l)" -eq 3
+
 # However many conflicts there are, a refusal names each one, in order.
 sed 's/,existing$/,protected/' testers > all-protected
 sed -E 's/"old_percent": [0-9]+/"old_percent": 100/' plan > all-had-both

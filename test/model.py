@@ -49,6 +49,44 @@ def ring_and_slots(plan, trial, stage):
     return ring, {(first + step) % 100 for step in range(trial["percents"][stage])}
 
 
+def carried_slots(plan, ring):
+    """Returns the slots that each trial on the ring carries, by its name."""
+    carried = {}
+    for trial in plan["trials"]:
+        if "carry" in trial:
+            its_ring, slots = ring_and_slots(plan, {**trial, "percents": [trial["carry"]]}, 0)
+            if its_ring == ring:
+                carried[trial["name"]] = slots
+    return carried
+
+
+def seats(plan, testers, ring):
+    carried = carried_slots(plan, ring)
+    had = {name: old_members(trial_named(plan, name), testers) for name in carried}
+    uncarried = set(range(100)).difference(*carried.values())
+    result = {}
+    for tester, status in testers.items():
+        result[tester] = slot(tester, ring)
+        if status == "existing":
+            own = [each for name in carried if tester in had[name] for each in carried[name]]
+            open_slots = sorted(own or uncarried)
+            result[tester] = open_slots[result[tester] * len(open_slots) // 100]
+    return result
+
+
+def carry_mistakes(plan):
+    weights = {share["name"]: share["weight"] for each in plan["exclusive"] for share in each["trials"]}
+    for trial in plan["trials"]:
+        name = trial["name"]
+        if "carry" in trial and trial["old_percent"] == 0:
+            yield f"the trial {name} has a carry, but its old_percent is 0"
+        if name in weights and trial.get("carry", 0) > weights[name]:
+            yield f"the trial {name} has a carry that's above its weight"
+    for each in plan["exclusive"]:
+        if sum(trial_named(plan, share["name"]).get("carry", 0) for share in each["trials"]) > 99:
+            yield f"the carries in the exclusive set {each['name']} add up to more than 99"
+
+
 def rivals(plan):
     """Yields each pair of exclusive trials, in the order of the plan's trials."""
     sets = [{share["name"] for share in exclusive["trials"]} for exclusive in plan["exclusive"]]
@@ -90,7 +128,8 @@ def breach(in_use, edited, trial, stage_name):
         return f"the edit changes the old_percent of {name} from {old} to {after['old_percent']}"
     new_ring, new_slots = ring_and_slots(edited, after, edited["stages"].index(stage_name))
     if 1 <= len(slots) <= 99 and 1 <= len(new_slots) <= 99:
-        if ring != new_ring or (slots - new_slots and new_slots - slots):
+        is_recarried = carried_slots(in_use, ring) != carried_slots(edited, ring)
+        if ring != new_ring or (slots - new_slots and new_slots - slots) or is_recarried:
             return f"at the stage {stage_name}, the edit reshuffles {name}"
     return None
 
@@ -100,11 +139,12 @@ def trial_named(plan, name):
 
 
 def groups(plan, testers, trial, stage):
-    """Returns a trial's members at a stage, and those whom the slots alone would give it."""
+    """Returns a trial's members at a stage, and those whom their usual slots would give it."""
     protected = {tester for tester, status in testers.items() if status == "protected"}
     ring, slots = ring_and_slots(plan, trial, stage)
     selected = {tester for tester in testers if slot(tester, ring) in slots}
-    return selected - protected | old_members(trial, testers) & protected, selected
+    seated = {tester for tester, seat in seats(plan, testers, ring).items() if seat in slots}
+    return seated - protected | old_members(trial, testers) & protected, selected
 
 
 def csv_reports(plan, testers):
@@ -161,6 +201,18 @@ def comparison(plan, testers, reports):
     for stage in plan["stages"]:
         changed = {row[2] for row in reports["changes"][1:] if row[0] == stage}
         lines.append(f"{stage} {len(changed)}")
+
+    carriers = [trial for trial in plan["trials"] if "carry" in trial]
+    if carriers:
+        lines += ["", "trial carry seated"]
+    for trial in carriers:
+        ring = ring_and_slots(plan, trial, 0)[0]
+        carried = carried_slots(plan, ring)[trial["name"]]
+        seated = sum(
+            testers[tester] == "existing" and seat in carried
+            for tester, seat in seats(plan, testers, ring).items()
+        )
+        lines.append(f"{trial['name']} {trial['carry']}% {percentage(seated, count['existing'])}")
     return lines
 
 
@@ -190,6 +242,10 @@ def write_inputs(plan, testers):
 def check(plan, testers):
     """Runs every command, and returns which way the plan went."""
     write_inputs(plan, testers)
+    for mistake in carry_mistakes(plan):
+        assert run("members") == (2, "", f"betagroups: plan.json: {mistake}\n"), plan
+        return "mistake"
+
     reasons = overlaps(plan)[:1] or conflicts(plan, testers)
     if reasons:
         for command in ["compare", "changes", "members", "exceptions"]:
@@ -201,7 +257,28 @@ def check(plan, testers):
         assert list(csv.reader(io.StringIO(report(command)))) == rows, (command, plan, testers)
     lines = [" ".join(line.split()) for line in report("compare").splitlines()]
     assert lines == comparison(plan, testers, reports), (plan, testers)
+    assert puts_todays_testers_first(plan, testers, reports["members"]), (plan, testers)
     return "accepted"
+
+
+def puts_todays_testers_first(plan, testers, member_rows):
+    """Goes by who has each trial, and not by where they sit."""
+    existing = {tester for tester, status in testers.items() if status != "new"}
+    for trial in plan["trials"]:
+        if "carry" not in trial:
+            continue
+        had = old_members(trial, testers)
+        torn = set()
+        for a, b in rivals(plan):
+            if trial in (a, b) and "carry" in a and "carry" in b:
+                torn |= old_members(a, testers) & old_members(b, testers)
+        for stage, percent in zip(plan["stages"], trial["percents"]):
+            has = {row[2] for row in member_rows[1:] if row[:2] == [stage, trial["name"]]}
+            if percent <= trial["carry"] and has & existing - had:
+                return False
+            if percent >= trial["carry"] and had - torn - has:
+                return False
+    return True
 
 
 def check_edit(command, in_use, edited, testers, stage_name):
@@ -212,11 +289,14 @@ def check_edit(command, in_use, edited, testers, stage_name):
     result = run(command, "--in-use", "live.json", "--at", stage_name)
     case = (result, command, in_use, edited, stage_name)
 
+    for mistake in carry_mistakes(edited):
+        assert result == (2, "", f"betagroups: plan.json: {mistake}\n"), case
+        return ["mistake"]
     if reasons := overlaps(edited)[:1] or conflicts(edited, testers):
         assert result == refusal(reasons), case
         return ["refused anyway"]
-    if overlaps(in_use):
-        assert result == (2, "", f"betagroups: live.json: {overlaps(in_use)[0]}\n"), case
+    for mistake in [*carry_mistakes(in_use), *overlaps(in_use)]:
+        assert result == (2, "", f"betagroups: live.json: {mistake}\n"), case
         return ["mistake"]
     lines = [breach(in_use, edited, trial, stage_name) for trial in in_use["trials"]]
     if any(lines):
@@ -313,8 +393,26 @@ def odd_testers(rng):
     return {tester: rng.choice(statuses) for tester in ids}
 
 
+def with_carries(rng, plan):
+    """Gives most trials a carry, which is often at a limit, and now and then just past one."""
+    weights = {share["name"]: share["weight"] for each in plan["exclusive"] for share in each["trials"]}
+    for trial in plan["trials"]:
+        if rng.random() < (0.7 if trial["old_percent"] else 0.02):
+            most = weights.get(trial["name"], 99)
+            usual = [1, most, most, rng.randint(1, most), min(max(trial["percents"][0], 1), most)]
+            trial["carry"] = min(rng.choice(usual * 6 + [most + 1]), 99)
+    return plan
+
+
+def edit_a_carry(rng, plan):
+    for trial in rng.sample(plan["trials"], min(len(plan["trials"]), 1)):
+        carry = trial.pop("carry", 2)
+        if trial["old_percent"] and carry > 1 and rng.random() < 0.7:
+            trial["carry"] = carry - 1
+
+
 def edit_at_random(rng, plan):
-    """Makes one edit that leaves the plan without a mistake."""
+    """Makes one edit that leaves the plan without a mistake, unless it's in a carry."""
     kind = rng.choice(["percents", "old_percent", "drop", "order"] + ["rename", "move", "ungroup"] * 2)
     trial = rng.choice(plan["trials"] or [None])
     exclusive = rng.choice(plan["exclusive"] or [None])
@@ -338,10 +436,12 @@ def edit_at_random(rng, plan):
         plan["exclusive"].remove(exclusive)
 
 
-def check_random_edit(rng, plan, testers):
+def check_random_edit(rng, plan, testers, edits_a_carry=False):
     other = copy.deepcopy(plan)
     for _ in range(rng.randint(1, 5)):
         edit_at_random(rng, other)
+    if edits_a_carry:
+        edit_a_carry(rng, other)
 
     # Backward, these edits add trials and sets.
     in_use, edited = rng.sample([plan, other], 2)
@@ -359,3 +459,15 @@ for make_plan, make_testers in [(random_plan, random_testers), (odd_plan, odd_te
     for _ in range(500):
         outcomes.update(check_random_edit(rng, make_plan(rng), make_testers(rng)))
     assert len(outcomes) == 6 and min(outcomes.values()) >= 10, outcomes
+
+for make_plan, make_testers in [(random_plan, random_testers), (odd_plan, odd_testers)]:
+    outcomes = Counter(
+        check(with_carries(rng, make_plan(rng)), make_testers(rng)) for _ in range(300)
+    )
+    assert len(outcomes) == 4 and min(outcomes.values()) >= 10, outcomes
+
+    outcomes = Counter()
+    for number in range(500):
+        plan = with_carries(rng, make_plan(rng))
+        outcomes.update(check_random_edit(rng, plan, make_testers(rng), number % 3 == 0))
+    assert len(outcomes) == 6 and min(outcomes.values()) >= 5, outcomes
