@@ -12,7 +12,12 @@ import ./testers { Tester }
 // trial.
 data OldModule { checksums: List<i32>, answers: List<List<Bool>> }
 
-pub type Rollout { pub readonly plan: Plan, pub readonly testers: List<Tester>, go: OldModule }
+pub type Rollout {
+  pub readonly plan: Plan,
+  pub readonly testers: List<Tester>,
+  go: OldModule,
+  seats: List<List<Slot>>,  // for each trial, every tester's seat, or none if its ring has no carry
+}
   claim is_complete(@go, @plan, @testers)
   claim has_no_conflict(@plan, @testers, @go)
 
@@ -157,7 +162,21 @@ fn Rollout.new(take plan: Plan, take people: List<Tester>, take go: OldModule) -
 
   conflicts = find_conflicts(plan, people, go)
   if not conflicts.is_empty() { fail Conflicts { all: conflicts } }
-  Rollout { plan, testers: people, go }
+  all_seats = List.filled_by(plan.trials.size, trial => find_seats(plan, people, go, trial))
+  Rollout { plan, testers: people, go, seats: all_seats }
+}
+
+// A seat takes a step for each carry on its ring, and reports ask for it many times, so it's kept.
+fn find_seats(plan: Plan, people: [Tester], go: OldModule, trial: Size) -> List<Slot> {
+  require is_complete(go, plan, people) and trial < plan.trials.size
+
+  ring = plan.carried_on_ring(trial)
+  if ring.is_empty() { return [] }
+  List.filled_by(people.size, tester => {
+    usual = plan.usual_slot(go.checksums[tester], trial)
+    if people[tester].status != :existing { return usual }
+    seats.seat(usual, ring, carrier => go.answers[carrier][tester])
+  })
 }
 
 fn find_conflicts(plan: Plan, people: [Tester], go: OldModule) -> List<Conflict> {
@@ -197,10 +216,8 @@ pub fn Rollout.had(self, tester: Size, trial: Size) -> Bool {
 fn Rollout.seat(self, tester: Size, trial: Size) -> Slot {
   require tester < @testers.size and trial < @plan.trials.size
 
-  usual = @plan.usual_slot(@go.checksums[tester], trial)
-  ring = @plan.carried_on_ring(trial)
-  if ring.is_empty() or @testers[tester].status != :existing { return usual }
-  seats.seat(usual, ring, carrier => @go.answers[carrier][tester])
+  if @seats[trial].is_empty() { return @plan.usual_slot(@go.checksums[tester], trial) }
+  @seats[trial][tester]
 }
 
 // Whether this is an existing tester who sits in one of the trial's carried slots.
