@@ -1,7 +1,7 @@
 // Checks an edited plan against the plan in use, at the stage that testers have reached. A pair of
 // positions holds one in the plan in use, and then one in the edited plan.
 import ./plans { Plan }
-import ./slots { Percent, Slot }
+import ./slots { Percent, Slot, Span }
 
 // Which plan lacks the stage.
 pub type MissingStage = in_use | edited
@@ -142,12 +142,32 @@ fn loses_a_carry(from: Plan, to: Plan, trial: (Size, Size)) -> Bool {
   require trial.0 < from.trials.size and trial.1 < to.trials.size
   claim result == not plans.keeps_carries(from, to, trial)
 
-  not from.carried_on_ring(trial.0).all(carried => {
-    to.carried_on_ring(trial.1).any(other => {
-      other.span.covers(carried.span)
-        and to.trials[other.trial].name == from.trials[carried.trial].name
-    })
-  })
+  for carried in from.carried_on_ring(trial.0) {
+    if not is_still_carried(from.trials[carried.trial].name, carried.span, to, trial.1) {
+      return true
+    }
+  }
+
+  false
+}
+
+fn is_still_carried(name: Str, span: Span, plan: Plan, trial: Size) -> Bool {
+  require trial < plan.trials.size and span.size > 0
+  claim result == every slot: Slot {
+    if span.has(slot) {
+      any at, carrier in plan.trials {
+        carrier.name == name and plan.shares_a_ring(trial, at) and plan.carries(slot, at)
+      }
+    }
+  }
+
+  proof plans.a_name_has_one_trial(plan)
+  prove span.has(span.first)
+  for carried in plan.carried_on_ring(trial) {
+    if plan.trials[carried.trial].name == name { return carried.span.covers(span) }
+  }
+
+  false
 }
 
 // **An edit to the stages' percentages alone is never refused.**
@@ -161,13 +181,22 @@ pub proof fn editing_percentages_is_accepted(in_use: Plan, edited: Plan, stage: 
   }
 
   claim is_accepted(in_use, edited, stage)
+
+  plans.a_name_has_one_trial(edited)
+  prove every trial in 0..in_use.trials.size {
+    first_breach(in_use, edited, trial, stage) is none
+  } by {
+    plans.the_same_carries_are_kept(in_use, edited, trial)
+    plans.the_same_carries_are_kept(edited, in_use, trial)
+    prove not is_reshuffled(in_use, edited, (trial, trial), stage)
+  }
 }
 
-// After an accepted edit, the slots only move a tester the way that the percentage went.
-pub proof fn the_selected_follow_the_percentage(
+// After an accepted edit, a trial's slots only change the way that its percentage went. Unless it's
+// at 0% or 100% in either plan, it also keeps its ring and the carries there.
+pub proof fn the_slots_follow_the_percentage(
   in_use: Plan,
   edited: Plan,
-  checksum: i32,
   trial: (Size, Size),
   stage: (Size, Size),
 ) {
@@ -175,17 +204,33 @@ pub proof fn the_selected_follow_the_percentage(
   require trial.0 < in_use.trials.size and trial.1 < edited.trials.size
   require in_use.trials[trial.0].name == edited.trials[trial.1].name
 
-  spec was_in = in_use.selects(checksum, trial.0, stage.0)
-  spec is_in = edited.selects(checksum, trial.1, stage.1)
-  spec from = in_use.trials[trial.0].percents[stage.0]
-  spec to = edited.trials[trial.1].percents[stage.1]
-  claim if was_in and not is_in { to < from }
-  claim if is_in and not was_in { to > from }
+  spec from = in_use.span_of(trial.0, stage.0)
+  spec to = edited.span_of(trial.1, stage.1)
+  claim every slot: Slot {
+    if from.has(slot) and not to.has(slot) { to.size < from.size }
+  }
+
+  claim every slot: Slot {
+    if to.has(slot) and not from.has(slot) { to.size > from.size }
+  }
+
+  claim if 1 <= from.size <= 99 and 1 <= to.size <= 99 {
+    in_use.ring_of(trial.0) == edited.ring_of(trial.1)
+      and plans.has_same_carries(in_use, edited, trial)
+  }
 
   prove first_breach(in_use, edited, trial.0, stage) is none
 
   // So one span is empty or full, or they're on one ring and the larger covers the smaller.
   prove not is_reshuffled(in_use, edited, trial, stage)
-  plans.the_ring_and_the_span_select(in_use, checksum, trial.0, stage.0)
-  plans.the_ring_and_the_span_select(edited, checksum, trial.1, stage.1)
+}
+
+pub proof fn every_old_percent_stays(in_use: Plan, edited: Plan, stage: (Size, Size)) {
+  require is_accepted(in_use, edited, stage)
+
+  claim every live in in_use.trials {
+    every other in edited.trials {
+      if other.name == live.name { other.old_percent == live.old_percent }
+    }
+  }
 }

@@ -1,5 +1,5 @@
 // A rollout plan: its stages, its trials, and the slots that each trial fills at each stage.
-part proofs/plans
+part proofs/plans, proofs/carries
 
 import json { Json }
 import ./places { ExclusiveSet, Name, Place, place_of }
@@ -83,6 +83,9 @@ pub type Plan {
   claim is_each_in_one_set(@exclusive)
   claim every set in @exclusive { set.lists_each_once() }
   claim are_rivals_apart(@trials, @places, @stages.size)
+  claim every at, ring in @carried {
+    seats.fit_one_ring(ring) and is_carried_on_ring(ring, at, @trials, @places)
+  }
 
 spec fn has_every_percent(trials: [Trial], stages: [Name]) -> Bool {
   every trial in trials { trial.percents.size == stages.size }
@@ -105,6 +108,34 @@ spec fn are_rivals_apart(trials: [Trial], trial_places: [Place], stage_count: Si
       }
     }
   }
+}
+
+// Whether these are just the carries of the trial and of the others in its set.
+spec fn is_carried_on_ring(
+  ring: [Carried],
+  trial: Size,
+  trials: [Trial],
+  trial_places: [Place],
+) -> Bool {
+  require trial < trials.size and trial_places.size == trials.size
+
+  (every carried in ring {
+    is_carry(carried, trials, trial_places) and are_on_one_ring(trial, carried.trial, trial_places)
+  })
+    and every other in 0..trials.size {
+      if trials[other].carry is not none and are_on_one_ring(trial, other, trial_places) {
+        any carried in ring { carried.trial == other }
+      }
+    }
+}
+
+spec fn is_carry(carried: Carried, trials: [Trial], trial_places: [Place]) -> Bool {
+  require trial_places.size == trials.size
+
+  carried.trial < trials.size
+    and trials[carried.trial].carry is some(size)
+    and carried.span.size == size
+    and carried.span.first == trial_places[carried.trial].first
 }
 
 pub type Mistake =
@@ -243,7 +274,7 @@ pub fn Plan.new(draft: Draft) -> Plan {
   trial_places = draft.trials.map(trial => place_of(trial.name, draft.exclusive))
   proof rivals_are_apart_unless_they_overlap(draft, trial_places)
   check_overlaps(draft, trial_places)
-  carried = carried_by_ring(draft.trials, trial_places)
+  carried = carried_by_ring(draft, trial_places)
   Plan {
     stages: draft.stages,
     trials: draft.trials,
@@ -371,22 +402,44 @@ fn span(trial: Trial, place: Place, stage: Size) -> Span {
   Span { first: place.first, size: trial.percents[stage] }
 }
 
-fn carried_by_ring(trials: [Trial], trial_places: [Place]) -> List<List<Carried>> {
-  require trial_places.size == trials.size
-
-  var all = List<Carried>()
-  for at, trial in trials {
-    size = trial.carry else continue
-    all.push(Carried { trial: at, span: Span { first: trial_places[at].first, size } })
+fn carried_by_ring(draft: Draft, trial_places: [Place]) -> List<List<Carried>> {
+  require trial_places.size == draft.trials.size
+  proved require is_placed(draft, trial_places) and has_valid_carries(draft.trials, draft.exclusive)
+  proved require has_no_repeat(draft.trials.map(trial => trial.name))
+  claim result.size == draft.trials.size
+  claim every at, ring in result {
+    seats.fit_one_ring(ring) and is_carried_on_ring(ring, at, draft.trials, trial_places)
   }
 
-  List.filled_by(trials.size, at => {
-    all
-      .filter(
-        other => other.trial == at or trial_places[at].is_in_set_with(trial_places[other.trial])
-      )
-      .sorted_by(other => other.span.first)
+  carries = all_carries(draft, trial_places)
+  List.filled_by(draft.trials.size, trial => {
+    ring = carries
+      .filter(carried => are_on_one_ring(trial, carried.trial, trial_places))
+      .sorted_by(carried => carried.span.first)
+    proof a_rings_carries_fit(ring, trial, carries, draft, trial_places)
+    ring
   })
+}
+
+fn all_carries(draft: Draft, trial_places: [Place]) -> List<Carried> {
+  require trial_places.size == draft.trials.size
+  claim are_all_carries(result, draft.trials.size, draft, trial_places)
+
+  var carries = List<Carried>()
+  for at, trial in draft.trials {
+    invariant are_all_carries(carries, at, draft, trial_places)
+
+    size = trial.carry else continue
+    carries.push(Carried { trial: at, span: Span { first: trial_places[at].first, size } })
+  }
+
+  carries
+}
+
+fn are_on_one_ring(a: Size, b: Size, trial_places: [Place]) -> Bool {
+  require a < trial_places.size and b < trial_places.size
+
+  a == b or trial_places[a].is_in_set_with(trial_places[b])
 }
 
 fn first_repeat(names: [Name]) -> Name? {
@@ -466,6 +519,12 @@ pub spec fn Plan.shares_a_ring(self, a: Size, b: Size) -> Bool {
   a == b or any set in @exclusive { set.lists(@trials[a].name) and set.lists(@trials[b].name) }
 }
 
+pub spec fn Plan.has_a_carry_on_ring(self, trial: Size) -> Bool {
+  require trial < @trials.size
+
+  any at, other in @trials { @shares_a_ring(trial, at) and other.carry is not none }
+}
+
 // Whether the plan, as it's written, has the trial carry this slot of its ring.
 pub spec fn Plan.carries(self, slot: Slot, trial: Size) -> Bool {
   require trial < @trials.size
@@ -504,6 +563,21 @@ pub spec fn has_same_carries(before: Plan, after: Plan, trial: (Size, Size)) -> 
 // The slots that trials carry on this trial's ring, in rising order.
 pub fn Plan.carried_on_ring(self, trial: Size) -> [Carried] {
   require trial < @trials.size
+  claim seats.fit_one_ring(result)
+  claim every carried in result {
+    carried.trial < @trials.size
+      and @shares_a_ring(trial, carried.trial)
+      and @trials[carried.trial].carry is not none
+      and every slot: Slot { carried.span.has(slot) == @carries(slot, carried.trial) }
+  } by {
+    a_carry_follows_the_weights(self, carried)
+  }
+
+  claim every other, details in @trials {
+    if details.carry is not none and @shares_a_ring(trial, other) {
+      any carried in result { carried.trial == other }
+    }
+  }
 
   @carried[trial]
 }
@@ -548,17 +622,9 @@ pub fn Plan.selects(self, checksum: i32, trial: Size, stage: Size) -> Bool {
   span(@trials[trial], place, stage).has(slots.slot_of(checksum, place.seed))
 }
 
-// The check of an edit looks at the same ring and slots that pick the testers.
-pub proof fn the_ring_and_the_span_select(plan: Plan, checksum: i32, trial: Size, stage: Size) {
-  require trial < plan.trials.size and stage < plan.stages.size
-
-  spec slot = slots.slot_of(checksum, slots.seed_for(plan.ring_of(trial)))
-  claim plan.selects(checksum, trial, stage) == plan.span_of(trial, stage).has(slot)
-}
-
-// Whether this is the same trial in two plans, or in one plan twice, in the same place and with a
-// percentage that's no lower in the second. Anything else may differ. Each pair holds a position in
-// `before` and one in `after`.
+// Whether this is the same trial in two plans, or in one plan twice, in the same place, with the
+// same carries on its ring and a percentage that's no lower in the second. Anything else may
+// differ. Each pair holds a position in `before` and one in `after`.
 pub spec fn is_raised(before: Plan, after: Plan, trial: (Size, Size), stage: (Size, Size)) -> Bool {
   trial.0 < before.trials.size
     and stage.0 < before.stages.size
@@ -566,32 +632,28 @@ pub spec fn is_raised(before: Plan, after: Plan, trial: (Size, Size), stage: (Si
     and stage.1 < after.stages.size
     and before.trials[trial.0].name == after.trials[trial.1].name
     and places.stays_in_place(before.trials[trial.0].name, before.exclusive, after.exclusive)
+    and has_same_carries(before, after, trial)
     and before.trials[trial.0].percents[stage.0] <= after.trials[trial.1].percents[stage.1]
 }
 
-// The slots take a raised trial from nobody, and give it to nobody new unless its percentage grew.
-pub proof fn raising_keeps_the_selected(
+// A raised trial keeps its ring and its first slot.
+pub proof fn raising_keeps_the_place(
   before: Plan,
   after: Plan,
-  checksum: i32,
   trial: (Size, Size),
   stage: (Size, Size),
 ) {
   require is_raised(before, after, trial, stage)
 
-  spec was_in = before.selects(checksum, trial.0, stage.0)
-  spec is_in = after.selects(checksum, trial.1, stage.1)
-  claim if was_in { is_in }
-  claim if before.trials[trial.0].percents[stage.0] == after.trials[trial.1].percents[stage.1] {
-    was_in == is_in
-  }
+  claim before.ring_of(trial.0) == after.ring_of(trial.1)
+  claim before.span_of(trial.0, stage.0).first == after.span_of(trial.1, stage.1).first
 
   spec name = before.trials[trial.0].name
   prove every ring: Name {
     every first: Int {
       if places.starts_at(name, before.exclusive, ring, first)
           and places.starts_at(name, after.exclusive, ring, first) {
-        before.places[trial.0].seed == after.places[trial.1].seed
+        before.places[trial.0].ring == after.places[trial.1].ring
           and before.places[trial.0].first == after.places[trial.1].first
       }
     }

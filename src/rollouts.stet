@@ -1,10 +1,12 @@
 // A plan applied to a list of testers: who was in each trial, and who is in it at each stage.
 // Testers, trials and stages are named by their positions.
+part proofs/rollouts
+
 import ./edits
 import ./legacy { Legacy }
 import ./places { ExclusiveSet }
 import ./plans { Plan, Trial }
-import ./seats
+import ./seats { Carried, Carry }
 import ./slots { Slot }
 import ./testers { Tester }
 
@@ -20,6 +22,8 @@ pub type Rollout {
 }
   claim is_complete(@go, @plan, @testers)
   claim has_no_conflict(@plan, @testers, @go)
+  claim @seats.size == @plan.trials.size
+  claim every trial, kept in @seats { are_seats(kept, @plan, @testers, @go, trial) }
 
 fn is_complete(go: OldModule, plan: Plan, people: [Tester]) -> Bool {
   go.checksums.size == people.size
@@ -37,6 +41,60 @@ spec fn has_no_conflict(plan: Plan, people: [Tester], go: OldModule) -> Bool {
       }
     }
   }
+}
+
+spec fn are_seats(kept: [Slot], plan: Plan, people: [Tester], go: OldModule, trial: Size) -> Bool {
+  require is_complete(go, plan, people) and trial < plan.trials.size
+
+  if not plan.has_a_carry_on_ring(trial) { return kept.is_empty() }
+  kept.size == people.size
+    and every tester, seat in kept { is_seat(seat, plan, people, go, tester, trial) }
+}
+
+// Whether the tester sits in this slot of the trial's ring.
+spec fn is_seat(
+  seat: Slot,
+  plan: Plan,
+  people: [Tester],
+  go: OldModule,
+  tester: Size,
+  trial: Size,
+) -> Bool {
+  require is_complete(go, plan, people) and tester < people.size and trial < plan.trials.size
+
+  usual = slots.slot_of(go.checksums[tester], slots.seed_for(plan.ring_of(trial)))
+  if people[tester].status != :existing { return seat == usual }
+  seats.is_picked(
+    seat,
+    usual,
+    range_list(0, 100).filter(slot => is_open(slot, plan, people, go, tester, trial)),
+  )
+}
+
+// An existing tester's open slots are those that their old trials carry on the ring. If that makes
+// none, they're the slots that no trial carries there.
+spec fn is_open(
+  slot: Int,
+  plan: Plan,
+  people: [Tester],
+  go: OldModule,
+  tester: Size,
+  trial: Size,
+) -> Bool {
+  require is_complete(go, plan, people) and tester < people.size and trial < plan.trials.size
+
+  has_own = any at, other in plan.trials {
+    plan.shares_a_ring(trial, at) and other.carry is not none and go.answers[at][tester]
+  }
+
+  0 <= slot < 100
+    and if has_own {
+      any at in 0..plan.trials.size {
+        plan.shares_a_ring(trial, at) and plan.carries(slot, at) and go.answers[at][tester]
+      }
+    } else {
+      not any at in 0..plan.trials.size { plan.shares_a_ring(trial, at) and plan.carries(slot, at) }
+    }
 }
 
 // A protected tester whose old group has two trials that the plan makes exclusive.
@@ -169,14 +227,24 @@ fn Rollout.new(take plan: Plan, take people: List<Tester>, take go: OldModule) -
 // A seat takes a step for each carry on its ring, and reports ask for it many times, so it's kept.
 fn find_seats(plan: Plan, people: [Tester], go: OldModule, trial: Size) -> List<Slot> {
   require is_complete(go, plan, people) and trial < plan.trials.size
+  claim are_seats(result, plan, people, go, trial)
 
+  if plan.carried_on_ring(trial).is_empty() { return [] }
+  List.filled_by(people.size, tester => find_seat(plan, people, go, tester, trial))
+}
+
+fn find_seat(plan: Plan, people: [Tester], go: OldModule, tester: Size, trial: Size) -> Slot {
+  proved require is_complete(go, plan, people) and tester < people.size and trial < plan.trials.size
+  claim never panics
+  claim is_seat(result, plan, people, go, tester, trial)
+
+  usual = plan.usual_slot(go.checksums[tester], trial)
+  if people[tester].status != :existing { return usual }
   ring = plan.carried_on_ring(trial)
-  if ring.is_empty() { return [] }
-  List.filled_by(people.size, tester => {
-    usual = plan.usual_slot(go.checksums[tester], trial)
-    if people[tester].status != :existing { return usual }
-    seats.seat(usual, ring, carrier => go.answers[carrier][tester])
-  })
+  own = ring.filter(carried => go.answers[carried.trial][tester])
+  proof the_open_slots_follow_the_plan(own, plan, people, go, tester, trial)
+  prove seats.fit_one_ring(own)
+  seats.seat(usual, own, ring)
 }
 
 fn find_conflicts(plan: Plan, people: [Tester], go: OldModule) -> List<Conflict> {
@@ -216,6 +284,14 @@ pub fn Rollout.had(self, tester: Size, trial: Size) -> Bool {
 fn Rollout.seat(self, tester: Size, trial: Size) -> Slot {
   require tester < @testers.size and trial < @plan.trials.size
 
+  // **An existing tester sits in the open slot that their usual slot picks,** and anyone else in
+  // their usual slot. So does everyone, if the ring has no carry.
+  claim is_seat(result, @plan, @testers, @go, tester, trial)
+  claim if not @plan.has_a_carry_on_ring(trial) {
+    result == @plan.usual_slot(@go.checksums[tester], trial)
+  }
+
+  proof without_a_carry_every_slot_is_open(self, tester, trial)
   if @seats[trial].is_empty() { return @plan.usual_slot(@go.checksums[tester], trial) }
   @seats[trial][tester]
 }
@@ -223,6 +299,9 @@ fn Rollout.seat(self, tester: Size, trial: Size) -> Slot {
 // Whether this is an existing tester who sits in one of the trial's carried slots.
 pub fn Rollout.is_seated(self, tester: Size, trial: Size) -> Bool {
   require tester < @testers.size and trial < @plan.trials.size
+  claim never panics
+  claim result
+    == (@testers[tester].status == :existing and @plan.carries(@seat(tester, trial), trial))
 
   if @testers[tester].status != :existing { return false }
   seat = @seat(tester, trial)
@@ -241,6 +320,12 @@ pub fn Rollout.has(self, tester: Size, trial: Size, stage: Size) -> Bool {
     } else {
       @plan.fills(@seat(tester, trial), trial, stage)
     }
+
+  // **Carries move only existing testers, and only on their own ring.**
+  spec status = @testers[tester].status
+  claim if status == :new or (status == :existing and not @plan.has_a_carry_on_ring(trial)) {
+    result == @plan.selects(@go.checksums[tester], trial, stage)
+  }
 
   if @testers[tester].status == :protected { return @had(tester, trial) }
   @plan.span_of(trial, stage).has(@seat(tester, trial))
@@ -267,7 +352,7 @@ pub fn Rollout.exception(self, tester: Size, trial: Size, stage: Size) -> Except
   // with the old module. A new tester never does.
   spec is_protected = @testers[tester].status == :protected
   spec was_in = @go.answers[trial][tester]
-  claim if @testers[tester].status != :existing or @plan.carried_on_ring(trial).is_empty() {
+  claim if @testers[tester].status != :existing or not @plan.has_a_carry_on_ring(trial) {
     (result == :include) == (is_protected and was_in and not is_in_slots)
       and (result == :exclude) == (is_protected and not was_in and is_in_slots)
   }
@@ -277,8 +362,63 @@ pub fn Rollout.exception(self, tester: Size, trial: Size, stage: Size) -> Except
   if is_member { :include } else { :exclude }
 }
 
+pub proof fn todays_testers_come_first(
+  rollout: Rollout,
+  tester: Size,
+  trial: Size,
+  stage: Size,
+  carry: Carry,
+) {
+  require tester < rollout.testers.size and rollout.testers[tester].status != :new
+  require trial < rollout.plan.trials.size and stage < rollout.plan.stages.size
+  require rollout.plan.trials[trial].carry == carry
+
+  // **At or below its carry, a trial goes to no existing tester who lacks it today.**
+  spec percent = rollout.plan.trials[trial].percents[stage]
+  claim if percent <= carry and not rollout.had(tester, trial) {
+    not rollout.has(tester, trial, stage)
+  }
+
+  // **At or above it, everyone who has it today keeps it,** unless they also have another carried
+  // trial of its set today.
+  claim if percent >= carry and rollout.had(tester, trial) {
+    rollout.has(tester, trial, stage) or any at, rival in rollout.plan.trials {
+      rollout.plan.are_exclusive(trial, at) and rival.carry is not none and rollout.had(tester, at)
+    }
+  }
+
+  if rollout.testers[tester].status == :existing {
+    spec seat = rollout.seat(tester, trial)
+    prove is_open(seat, rollout.plan, rollout.testers, rollout.go, tester, trial)
+    plans.a_trial_fills_its_carried_slots_first(rollout.plan, seat, trial, stage)
+    plans.a_slot_has_one_carrier(rollout.plan, seat, trial)
+  }
+}
+
+// Whether the tester's old group has the same carried trials of this ring in both.
+spec fn had_the_same_carriers(
+  before: Rollout,
+  after: Rollout,
+  tester: (Size, Size),
+  trial: (Size, Size),
+) -> Bool {
+  require tester.0 < before.testers.size and tester.1 < after.testers.size
+  require trial.0 < before.plan.trials.size and trial.1 < after.plan.trials.size
+
+  every a, first in before.plan.trials {
+    every b, second in after.plan.trials {
+      if first.name == second.name
+          and first.carry is not none
+          and before.plan.shares_a_ring(trial.0, a) {
+        before.had(tester.0, a) == after.had(tester.1, b)
+      }
+    }
+  }
+}
+
 // **Raising a percentage takes the trial from nobody,** at a later stage or in an edited plan. The
-// tester and their old group have to be the same in both.
+// tester and their old group have to be the same in both, for this trial and those with a carry on
+// its ring.
 pub proof fn raising_takes_nothing_away(
   before: Rollout,
   after: Rollout,
@@ -291,6 +431,7 @@ pub proof fn raising_takes_nothing_away(
   require before.testers[tester.0] == after.testers[tester.1]
   require before.go.checksums[tester.0] == after.go.checksums[tester.1]
   require before.had(tester.0, trial.0) == after.had(tester.1, trial.1)
+  require had_the_same_carriers(before, after, tester, trial)
 
   spec was_in = before.has(tester.0, trial.0, stage.0)
   spec is_in = after.has(tester.1, trial.1, stage.1)
@@ -302,13 +443,8 @@ pub proof fn raising_takes_nothing_away(
     was_in == is_in
   }
 
-  plans.raising_keeps_the_selected(
-    before.plan,
-    after.plan,
-    before.go.checksums[tester.0],
-    trial,
-    stage,
-  )
+  plans.raising_keeps_the_place(before.plan, after.plan, trial, stage)
+  the_seat_stays(before, after, tester, trial)
 }
 
 // Whether both have this tester, and Go gave them the same answers to the same questions.
@@ -362,13 +498,11 @@ pub proof fn an_accepted_edit_harms_nobody(
   }
 
   if after.plan.trials.find_where(edited => edited.name == live.name) is some(at) {
-    edits.the_selected_follow_the_percentage(
-      before.plan,
-      after.plan,
-      before.go.checksums[tester],
-      (trial, at),
-      stage,
-    )
+    edits.the_slots_follow_the_percentage(before.plan, after.plan, (trial, at), stage)
+    if 1 <= live.percents[stage.0] <= 99 and 1 <= after.plan.trials[at].percents[stage.1] <= 99 {
+      edits.every_old_percent_stays(before.plan, after.plan, stage)
+      the_seat_stays(before, after, (tester, tester), (trial, at))
+    }
   }
 }
 
@@ -387,4 +521,6 @@ pub proof fn nobody_is_in_two_exclusive_trials(
   require set.lists(rollout.plan.trials[a].name) and set.lists(rollout.plan.trials[b].name)
 
   claim not (rollout.has(tester, a, stage) and rollout.has(tester, b, stage))
+
+  a_set_has_one_seat(rollout, tester, a, b)
 }

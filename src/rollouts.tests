@@ -1,6 +1,5 @@
 import ./places { Share }
 import ./plans { Draft, Trial }
-import ./seats { Carry }
 import ./slots { Percent }
 
 test "a new tester has no old group" {

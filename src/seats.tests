@@ -4,27 +4,31 @@ fn ring_of(spans: [(Slot, Carry)]) -> List<Carried> {
   })
 }
 
+fn seat_if(usual: Slot, ring: [Carried], had: fn(Size) -> Bool) -> Slot {
+  seat(usual, ring.filter(carried => had(carried.trial)), ring)
+}
+
 test "with a carry of 60, usual slot 75 becomes 45 or 90" {
-  expect seat(75, ring_of([(0, 60)]), _ => true) == 45
-  expect seat(75, ring_of([(0, 60)]), _ => false) == 90
+  expect seat_if(75, ring_of([(0, 60)]), _ => true) == 45
+  expect seat_if(75, ring_of([(0, 60)]), _ => false) == 90
 }
 
 test "without carries, a tester sits in their usual slot" {
-  for usual in 0..100 { expect seat(usual, [], _ => true) == usual }
+  for usual in 0..100 { expect seat_if(usual, [], _ => true) == usual }
 }
 
 test "a carry of 99 leaves one slot for everyone else" {
   for usual in 0..100 {
-    expect seat(usual, ring_of([(0, 99)]), _ => false) == 99
-    expect seat(usual, ring_of([(1, 99)]), _ => false) == 0
-    expect seat(usual, ring_of([(0, 50), (51, 49)]), _ => false) == 50
+    expect seat_if(usual, ring_of([(0, 99)]), _ => false) == 99
+    expect seat_if(usual, ring_of([(1, 99)]), _ => false) == 0
+    expect seat_if(usual, ring_of([(0, 50), (51, 49)]), _ => false) == 50
   }
 }
 
 test "a tester with two carried trials is spread over both, in rising order" {
   ring = ring_of([(0, 10), (20, 5), (70, 30)])
   usual: List<Slot> = [0, 24, 25, 99]
-  expect usual.map(slot => seat(slot, ring, trial => trial != 1)) == [0, 9, 70, 99]
+  expect usual.map(slot => seat_if(slot, ring, trial => trial != 1)) == [0, 9, 70, 99]
 }
 
 // Each step leaves a gap, carries some slots if they fit, and says whether the tester has them.
@@ -46,6 +50,6 @@ test "the seat is the one in the list of open slots" (steps: List<(Few, Few, Boo
   free = all.filter(slot => not ring.any(carried => carried.span.has(slot)))
   open = if own.is_empty() { free } else { own }
   for usual in all {
-    expect seat(usual, ring, trial => had[trial]) == open[usual * open.size / 100]
+    expect seat_if(usual, ring, trial => had[trial]) == open[usual * open.size / 100]
   }
 }

@@ -54,6 +54,6 @@ proof fn a_start_gives_the_place(plan: Plan, trial: Size, ring: Name, first: Int
   require trial < plan.trials.size
 
   claim if places.starts_at(plan.trials[trial].name, plan.exclusive, ring, first) {
-    plan.places[trial].seed == slots.seed_for(ring) and plan.places[trial].first == first
+    plan.places[trial].ring == ring and plan.places[trial].first == first
   }
 }

@@ -1,0 +1,215 @@
+// Lemmas that tie the code's lists of carried slots to the carries and weights in a plan.
+part of plans
+
+// Whether these are the carries of the trials before `end`, in order.
+spec fn are_all_carries(carries: [Carried], end: Int, draft: Draft, trial_places: [Place]) -> Bool {
+  require trial_places.size == draft.trials.size and 0 <= end <= draft.trials.size
+
+  (every a, carried in carries {
+    carried.trial < end
+      and is_carry(carried, draft.trials, trial_places)
+      and every b in 0..a { carries[b].trial < carried.trial }
+  })
+    and (every other in 0..end {
+      if draft.trials[other].carry is not none {
+        any carried in carries { carried.trial == other }
+      }
+    })
+    and every set in draft.exclusive {
+      carries.sum(carried => size_in_set(carried, set, draft.trials))
+        == total_carry(set, draft.trials[..end])
+    }
+}
+
+spec fn size_in_set(carried: Carried, set: ExclusiveSet, trials: [Trial]) -> Int {
+  if carried.trial < trials.size and set.lists(trials[carried.trial].name) {
+    carried.span.size
+  } else {
+    0
+  }
+}
+
+proof fn a_rings_carries_fit(
+  ring: [Carried],
+  trial: Size,
+  carries: [Carried],
+  draft: Draft,
+  trial_places: [Place],
+) {
+  require trial < draft.trials.size and is_placed(draft, trial_places)
+  require has_no_repeat(draft.trials.map(other => other.name))
+  require has_valid_carries(draft.trials, draft.exclusive)
+  require are_all_carries(carries, draft.trials.size, draft, trial_places)
+  require is_permutation(
+    ring,
+    carries.filter(carried => are_on_one_ring(trial, carried.trial, trial_places)),
+  )
+  require every a in 0..ring.size {
+    every b in 0..a { ring[b].span.first <= ring[a].span.first }
+  }
+
+  claim is_carried_on_ring(ring, trial, draft.trials, trial_places)
+  claim seats.fit_one_ring(ring)
+
+  spec found = carries.filter(carried => are_on_one_ring(trial, carried.trial, trial_places))
+  prove is_carried_on_ring(ring, trial, draft.trials, trial_places)
+  prove found.all_distinct(carried => carried.trial)
+  prove ring.all_distinct(carried => carried.trial)
+  prove every a in 0..ring.size {
+    every b in 0..a { ring[b].span.first + ring[b].span.size <= ring[a].span.first }
+  } by {
+    carries_are_apart(ring[a], ring[b], draft, trial_places)
+  }
+
+  prove every carried in ring { carried.span.first + carried.span.size <= 100 } by {
+    carries_are_apart(carried, carried, draft, trial_places)
+  }
+
+  if trial_places[trial].set is some(position) {
+    spec set = draft.exclusive[position]
+    permutation_sum(ring, found, carried => carried.span.size)
+    filter_sum(
+      carries,
+      carried => are_on_one_ring(trial, carried.trial, trial_places),
+      carried => carried.span.size,
+    )
+    prove found.sum(carried => carried.span.size)
+      == carries.sum(carried => size_in_set(carried, set, draft.trials))
+  } else {
+    prove ring.size <= 1
+  }
+}
+
+// A carry is at most its trial's weight, so it ends before the next trial starts.
+proof fn carries_are_apart(a: Carried, b: Carried, draft: Draft, trial_places: [Place]) {
+  require is_placed(draft, trial_places) and has_valid_carries(draft.trials, draft.exclusive)
+  require has_no_repeat(draft.trials.map(trial => trial.name))
+  require is_carry(a, draft.trials, trial_places) and is_carry(b, draft.trials, trial_places)
+
+  claim a.span.first + a.span.size <= 100
+  claim if a.trial != b.trial and trial_places[a.trial].is_in_set_with(trial_places[b.trial]) {
+    a.span.first + a.span.size <= b.span.first or b.span.first + b.span.size <= a.span.first
+  }
+
+  prove a.trial == b.trial or draft.trials[a.trial].name != draft.trials[b.trial].name
+
+  if trial_places[a.trial].set is some(position) {
+    spec set = draft.exclusive[position]
+    prove every at, share in set.trials {
+      every later in at + 1..=set.trials.size {
+        set.weight_before(at) + share.weight <= set.weight_before(later) <= 100
+      }
+    }
+
+    a_carry_is_within_its_share(a, draft, trial_places, position)
+    if trial_places[b.trial].set == position {
+      a_carry_is_within_its_share(b, draft, trial_places, position)
+    }
+  }
+}
+
+proof fn a_carry_is_within_its_share(
+  carried: Carried,
+  draft: Draft,
+  trial_places: [Place],
+  position: Size,
+) {
+  require is_placed(draft, trial_places) and has_valid_carries(draft.trials, draft.exclusive)
+  require is_carry(carried, draft.trials, trial_places)
+    and trial_places[carried.trial].set == position
+
+  claim position < draft.exclusive.size and any at, share in draft.exclusive[position].trials {
+    share.name == draft.trials[carried.trial].name
+      and carried.span.first == draft.exclusive[position].weight_before(at)
+      and carried.span.size <= share.weight
+  }
+}
+
+proof fn a_carry_follows_the_weights(plan: Plan, carried: Carried) {
+  require is_carry(carried, plan.trials, plan.places)
+
+  claim every slot: Slot { carried.span.has(slot) == plan.carries(slot, carried.trial) } by {
+    if plan.places[carried.trial].set is some(position) {
+      places.a_place_follows_the_weights(
+        plan.trials[carried.trial].name,
+        plan.exclusive,
+        position,
+        carried.span.size,
+        slot,
+      )
+    }
+  }
+}
+
+pub proof fn a_trial_fills_its_carried_slots_first(
+  plan: Plan,
+  slot: Slot,
+  trial: Size,
+  stage: Size,
+) {
+  require trial < plan.trials.size and stage < plan.stages.size
+
+  spec percent = plan.trials[trial].percents[stage]
+  claim if plan.trials[trial].carry is some(carry) {
+    (if percent <= carry and plan.fills(slot, trial, stage) { plan.carries(slot, trial) })
+      and if percent >= carry and plan.carries(slot, trial) { plan.fills(slot, trial, stage) }
+  }
+}
+
+pub proof fn a_slot_has_one_carrier(plan: Plan, slot: Slot, trial: Size) {
+  require trial < plan.trials.size
+
+  claim every other in 0..plan.trials.size {
+    if plan.shares_a_ring(trial, other)
+        and plan.carries(slot, trial)
+        and plan.carries(slot, other) {
+      other == trial
+    }
+  }
+
+  spec ring = plan.carried_on_ring(trial)
+  prove every a in 0..ring.size {
+    every b in 0..a { not (ring[a].span.has(slot) and ring[b].span.has(slot)) }
+  }
+}
+
+pub proof fn a_carry_has_a_slot(plan: Plan) {
+  claim every at, trial in plan.trials {
+    if trial.carry is not none {
+      any slot: Slot { plan.carries(slot, at) }
+    }
+  } by {
+    if trial.carry is some(size) {
+      a_carry_follows_the_weights(plan, Carried {
+        trial: at,
+        span: Span { first: plan.places[at].first, size },
+      })
+
+      prove plan.carries(plan.places[at].first, at)
+    }
+  }
+}
+
+pub proof fn a_name_has_one_trial(plan: Plan) {
+  claim every a, first in plan.trials {
+    every b, second in plan.trials {
+      if first.name == second.name { a == b }
+    }
+  }
+}
+
+pub proof fn the_same_carries_are_kept(from: Plan, to: Plan, trial: Size) {
+  require from.exclusive == to.exclusive
+    and from.trials.size == to.trials.size
+    and trial < from.trials.size
+  require every at, other in from.trials {
+    to.trials[at].name == other.name and to.trials[at].carry == other.carry
+  }
+
+  claim keeps_carries(from, to, (trial, trial))
+
+  prove every at in 0..from.trials.size {
+    from.shares_a_ring(trial, at) == to.shares_a_ring(trial, at)
+      and every slot: Slot { from.carries(slot, at) == to.carries(slot, at) }
+  }
+}
