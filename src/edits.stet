@@ -188,7 +188,6 @@ pub proof fn editing_percentages_is_accepted(in_use: Plan, edited: Plan, stage: 
   } by {
     plans.the_same_carries_are_kept(in_use, edited, trial)
     plans.the_same_carries_are_kept(edited, in_use, trial)
-    prove not is_reshuffled(in_use, edited, (trial, trial), stage)
   }
 }
 
@@ -218,8 +217,6 @@ pub proof fn the_slots_follow_the_percentage(
     in_use.ring_of(trial.0) == edited.ring_of(trial.1)
       and plans.has_same_carries(in_use, edited, trial)
   }
-
-  prove first_breach(in_use, edited, trial.0, stage) is none
 
   // So one span is empty or full, or they're on one ring and the larger covers the smaller.
   prove not is_reshuffled(in_use, edited, trial, stage)

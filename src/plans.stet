@@ -427,8 +427,6 @@ fn all_carries(draft: Draft, trial_places: [Place]) -> List<Carried> {
 
   var carries = List<Carried>()
   for at, trial in draft.trials {
-    invariant are_all_carries(carries, at, draft, trial_places)
-
     size = trial.carry else continue
     carries.push(Carried { trial: at, span: Span { first: trial_places[at].first, size } })
   }

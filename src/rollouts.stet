@@ -291,7 +291,6 @@ fn Rollout.seat(self, tester: Size, trial: Size) -> Slot {
     result == @plan.usual_slot(@go.checksums[tester], trial)
   }
 
-  proof without_a_carry_every_slot_is_open(self, tester, trial)
   if @seats[trial].is_empty() { return @plan.usual_slot(@go.checksums[tester], trial) }
   @seats[trial][tester]
 }

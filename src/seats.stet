@@ -53,8 +53,9 @@ pub fn seat(usual: Slot, own: [Carried], ring: [Carried]) -> Slot {
     carried_slot(usual * own_count / slot_count, own)
   }
 
+  // The helpers count the open slots below the one that they choose, which is its place in the
+  // list.
   proof open_slots_are_counted(chosen, own, ring)
-  proof open_slots_are_counted(100, own, ring)
   proof a_count_is_a_position(chosen, 100, own, ring)
   chosen
 }
@@ -89,6 +90,7 @@ fn free_slot(position: Int, ring: [Carried]) -> Slot {
 
   var slot = position
   for at, carried in ring {
+    // The slot has been moved up past every carry so far.
     invariant slot == position + total_size(ring[..at])
     invariant every b in 0..at { ring[b].span.first + ring[b].span.size <= slot }
 

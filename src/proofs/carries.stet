@@ -91,9 +91,8 @@ proof fn carries_are_apart(a: Carried, b: Carried, draft: Draft, trial_places: [
     a.span.first + a.span.size <= b.span.first or b.span.first + b.span.size <= a.span.first
   }
 
-  prove a.trial == b.trial or draft.trials[a.trial].name != draft.trials[b.trial].name
-
   if trial_places[a.trial].set is some(position) {
+    // Each share ends before any later one starts, and none wraps round the ring.
     spec set = draft.exclusive[position]
     prove every at, share in set.trials {
       every later in at + 1..=set.trials.size {
@@ -184,8 +183,6 @@ pub proof fn a_carry_has_a_slot(plan: Plan) {
         trial: at,
         span: Span { first: plan.places[at].first, size },
       })
-
-      prove plan.carries(plan.places[at].first, at)
     }
   }
 }
@@ -207,9 +204,4 @@ pub proof fn the_same_carries_are_kept(from: Plan, to: Plan, trial: Size) {
   }
 
   claim keeps_carries(from, to, (trial, trial))
-
-  prove every at in 0..from.trials.size {
-    from.shares_a_ring(trial, at) == to.shares_a_ring(trial, at)
-      and every slot: Slot { from.carries(slot, at) == to.carries(slot, at) }
-  }
 }

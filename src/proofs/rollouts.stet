@@ -32,27 +32,6 @@ proof fn the_open_slots_follow_the_plan(
   prove every slot: Slot {
     seats.is_open(slot, own, ring) == is_open(slot, plan, people, go, tester, trial)
   }
-
-  filter_same(
-    range_list(0, 100),
-    slot => seats.is_open(slot, own, ring),
-    slot => is_open(slot, plan, people, go, tester, trial),
-  )
-}
-
-proof fn without_a_carry_every_slot_is_open(rollout: Rollout, tester: Size, trial: Size) {
-  require tester < rollout.testers.size and trial < rollout.plan.trials.size
-
-  claim if not rollout.plan.has_a_carry_on_ring(trial) {
-    range_list(0, 100)
-        .filter(slot => is_open(slot, rollout.plan, rollout.testers, rollout.go, tester, trial))
-      == range_list(0, 100)
-  } by {
-    filter_all(
-      range_list(0, 100),
-      slot => is_open(slot, rollout.plan, rollout.testers, rollout.go, tester, trial),
-    )
-  }
 }
 
 proof fn a_set_has_one_seat(rollout: Rollout, tester: Size, a: Size, b: Size) {

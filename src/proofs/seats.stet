@@ -28,7 +28,6 @@ proof fn count_up_to(end: Int, passed: Int, ring: [Carried]) {
     count_along(end, passed - 1, ring)
   } else if end > 0 {
     count_up_to(end - 1, passed, ring)
-    prove not is_carried(end - 1, ring)
   }
 }
 
@@ -49,11 +48,7 @@ proof fn open_slots_are_counted(end: Int, own: [Carried], ring: [Carried]) {
   claim range_list(0, end).filter(slot => is_open(slot, own, ring)).size
     == if own.is_empty() { end - carried_below(end, ring) } else { carried_below(end, own) }
 
-  if end > 0 {
-    open_slots_are_counted(end - 1, own, ring)
-    prove range_list(0, end) == range_list(0, end - 1) + [end - 1]
-    filter_join(range_list(0, end - 1), [end - 1], slot => is_open(slot, own, ring))
-  }
+  if end > 0 { open_slots_are_counted(end - 1, own, ring) }
 }
 
 // An open slot comes in the list just after those that are below it.
@@ -64,7 +59,5 @@ proof fn a_count_is_a_position(chosen: Int, end: Int, own: [Carried], ring: [Car
   spec below = range_list(0, chosen).filter(slot => is_open(slot, own, ring))
   claim range_list(0, end).filter(slot => is_open(slot, own, ring)).get(below.size) == chosen
 
-  prove range_list(0, end) == range_list(0, end - 1) + [end - 1]
-  filter_join(range_list(0, end - 1), [end - 1], slot => is_open(slot, own, ring))
   if end > chosen + 1 { a_count_is_a_position(chosen, end - 1, own, ring) }
 }
