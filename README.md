@@ -18,10 +18,10 @@ the folder tmp/main.foreign, which has to stay beside it.
 
 | Command | Reports |
 |-|-|
-| `compare` | A table of each trial's size under the old module and at each stage, and how many testers change groups |
+| `compare` | A table of each trial's size under the old module and at each stage, how many testers change groups, and the share that's `seated` in each carry |
 | `changes` | CSV of who `joins` or `leaves` each trial at each stage. The first stage is compared with the old module |
 | `members` | CSV of who is in each trial at each stage, with the exceptions applied |
-| `exceptions` | CSV of whom to `include` or `exclude`, against their slots, so that protected testers keep their old groups |
+| `exceptions` | CSV of whom to `include` or `exclude`, against their usual slots, which are all that the tool that serves trials knows. It lists protected testers, and existing ones whom a carry seats elsewhere |
 
 `--out FILE` saves any of them, all or nothing. The exit code is 1 if the plan is refused, 2 for a
 mistake in an input or an option, and 3 if the output can't be written. A refused plan writes no
@@ -40,7 +40,7 @@ takes away any trial that only the slots gave them. No report shows that as a ch
 of an edit, below, doesn't see edits to the testers.
 
 **The plan** is JSON. Each trial has the percentage that the old module gives it today, which is 0
-for a new trial, and one for each stage. `exclusive` is optional.
+for a new trial, and one for each stage. `exclusive` is optional, and so is a trial's `carry`, below.
 
 ```json
 {
@@ -63,9 +63,9 @@ and the reports misstate who changes groups. The same goes for a trial that an e
 slip later moves testers again, and a checked edit can't change an `old_percent`.
 
 ## How slots work
-Each trial has a ring of 100 slots, and the trials in an exclusive set share one. A tester's slot
-comes from their checksum and the ring's name, by `slot_of` in src/slots.stet. A trial at N% fills N
-slots, going up from its first one.
+Each trial has a ring of 100 slots, and the trials in an exclusive set share one. A tester's
+*usual slot* comes from their checksum and the ring's name, by `slot_of` in src/slots.stet, and they
+sit there unless the ring has a carry. A trial at N% fills N slots, going up from its first one.
 
 A set's weights, which add up to at most 100, say how many slots are set aside for each trial. Above,
 tabs starts at slot 0 and sidebar at slot 60. A trial can outgrow its weight only into unclaimed
@@ -73,8 +73,53 @@ slots, or those of trials that are at 0%, as tabs does at the last stage. A plan
 share a slot is refused.
 
 Editing a stage's percentages reshuffles nobody. But renaming a trial or a set, putting a trial in a
-set, or changing a set's order or weights can move testers, and no report shows such a move. If a set
-has slots to spare, a new trial can be added at its end without moving anyone.
+set, changing a set's order or weights, or changing a carry or the `old_percent` of a trial that has
+one can move testers, and no report shows such a move. If a set has slots to spare, a new trial
+without a carry can be added at its end without moving anyone.
+
+## Giving today's testers the first places
+Usual slots ignore who has a trial today, so even a trial that keeps its size swaps many of its
+testers. To prevent that, give it a carry:
+
+    {"name": "dark-mode", "old_percent": 20, "percents": [20, 60, 80], "carry": 60}
+
+Its first 60 slots are then *carried*. Up to 60%, it goes to no existing tester who lacks it today.
+From 60% on, all who have it today keep it, unless they also have another carried trial of its set.
+
+An `existing` tester's open slots on a ring are those carried by the trials that they have today, or
+if that makes none, those that no trial carries. With N of them in rising order, counted from 0, and
+usual slot S, their *seat* is the one at S × N / 100, rounded down. They have whichever trial fills
+it. So here usual slot 75 becomes 45 for someone who has dark-mode today, and 90 for someone who
+doesn't. Carries don't affect `new` or `protected` testers.
+
+A carry is a whole number from 1 to 99, and needs an `old_percent` above 0. In a set it's at most the
+trial's weight, and the set's carries add up to at most 99. Anything else is a mistake.
+
+**To choose a carry,** start from the trial's `actual` share in the `(old)` row of `compare`. Then run
+`compare` again, which now ends with the share of `existing` testers who sit in the carried slots:
+
+    trial      carry  seated
+    dark-mode    60%   59.4%
+
+Groups come out near their planned sizes when `carry` and `seated` agree. A smaller carry keeps
+today's testers at the cost of a larger group. For the 5,000 testers from tester-0 on, of whom 2,968
+have dark-mode today:
+
+| `carry` | `seated` | Size at 20% | Size at 60% | Size at 80% | Lose it at 20% |
+|-|-|-|-|-|-|
+| 20 | 59.4% | 59.4% | 80.2% | 89.9% | 0 |
+| 60 | 59.4% | 19.7% | 59.4% | 80.2% | 1,984 |
+| 80 | 59.4% | 14.2% | 44.6% | 59.4% | 2,257 |
+
+In a set, a carry also seats testers for the other trials, even while its own is at 0%. So one that's
+below its `seated` leaves fewer testers for them, and their groups come out smaller than planned.
+
+**Settle carries before the first stage.** Adding, changing or removing one later reshuffles every
+trial on its ring that's at 1% to 99%, and a checked edit is refused for it.
+
+**Changing a tester from `new` to `existing` can move them,** on any ring with a carry, from their
+usual slot to a seat. They can lose a trial that way. No report shows it as a change, and the check of
+an edit doesn't see it.
 
 ## Checking an edit
 Once testers are on a plan, edit a copy. Give any command the copy as its plan, with the plan that
@@ -94,13 +139,15 @@ plan.
 1. It drops or renames the trial, whose `old_percent` or percentage at that stage is above 0. To
    retire a trial, list it at 0%.
 2. It changes the trial's `old_percent`.
-3. It reshuffles the trial: that's at 1% to 99% in both plans, and either its ring has another name,
-   or each plan fills a slot for it that the other doesn't.
+3. It reshuffles the trial: that's at 1% to 99% in both plans, and its ring has another name, or
+   each plan fills a slot for it that the other doesn't, or some trial on its ring, itself included,
+   carries other slots there than it did. Gaining or losing a carry counts, and so does joining or
+   leaving the ring with one.
 
-So a first slot may move, if the larger group keeps all the slots of the smaller. Say tabs and sidebar
-have weights of 30 and are at 30%. To raise them to 50% and 40%, add a trial named spare at 0%, and
-list spare, sidebar and tabs with weights of 30, 50 and 20. Sidebar still starts at slot 30, and tabs
-runs from slot 80 round to 29.
+So the first slot of a trial without a carry may move, if the larger group keeps all the slots of the
+smaller. Say tabs and sidebar have weights of 30 and are at 30%. To raise them to 50% and 40%, add a
+trial named spare at 0%, and list spare, sidebar and tabs with weights of 30, 50 and 20. Sidebar still
+starts at slot 30, and tabs runs from slot 80 round to 29.
 
 An accepted edit gives the same report as it does without the options, so `changes` doesn't compare
 the two plans. A plan with an overlap or a protected tester's conflict is refused for that alone. The
@@ -114,16 +161,20 @@ module answers, unless they say otherwise. They stop short of the text of a repo
 **Who is in a trial**
 - A trial at N% picks the testers in just N of the 100 slots. By itself it has the first N on its own
   ring, and in a set it starts after the weights that are listed before it. How a checksum and a
-  ring's name become a slot is only tested.
+  ring's name become a usual slot is only tested.
 - A protected tester has just the trials that the old module gave them, at every stage. Everyone else
-  follows the slots.
+  has the trials that fill their seats. An existing tester's seat is the one that's described above.
+  A new tester's is their usual slot, and so is everyone's on a ring without a carry.
+- At or below its carry, a trial goes to no existing or protected tester who lacks it today. At or
+  above, each who has it today keeps it, unless they also have another carried trial of its set today.
 - Nobody is in two trials of one exclusive set, and no ID belongs to two testers.
 - Raising a trial's percentage takes it from nobody, and keeping it the same moves nobody, given the
   same status, checksum and old group for the tester. That holds at a later stage, and in any edited
-  plan that's accepted and leaves the trial on the same ring with the same first slot. These edits
-  do: changing any percentage, adding or editing other sets, adding trials at the end of its set, and
-  putting a lone trial first in a new set of its own name. This doesn't cover the move from the old
-  module to the first stage.
+  plan that's accepted, leaves the trial on the same ring with the same first slot, and leaves alone
+  the ring's carries and who has those trials today, which goes by their `old_percent`. These edits
+  keep the ring and the first slot: changing any percentage, adding or editing other sets, adding
+  trials at the end of its set, and putting a lone trial first in a new set of its own name. This
+  doesn't cover the move from the old module to the first stage.
 - The old groups and the checksums are Go's answers for these testers' IDs, and for each trial's name
   and `old_percent`.
 
@@ -131,7 +182,8 @@ module answers, unless they say otherwise. They stop short of the text of a repo
 - A plan that has been read is accepted unless it has a mistake, two exclusive trials would share a
   slot, a protected tester has two exclusive trials today, or it's checked as an edit and fails. A
   mistake is a repeated name, a wrong number of percentages, a trial that's unknown or listed twice
-  under `exclusive`, or a set named after a trial that isn't in it.
+  under `exclusive`, a set named after a trial that isn't in it, a carry with an `old_percent` of 0 or
+  above its trial's weight, or carries in one set that add up to more than 99.
 - Trials that stay within their weights never share a slot.
 - The mistake or the overlap that's named is one that the plan really has. That the overlap is the
   first one is only tested.
@@ -153,22 +205,27 @@ module answers, unless they say otherwise. They stop short of the text of a repo
   that either plan lacks, exits with 2.
 
 **What the reports are made from**
-- A tester has an exception just when they're protected and their slots disagree with the old module.
+- The usual slots, with the exceptions applied, give exactly the members, and no exception is
+  needless. A new tester has none, and on a ring without a carry only protected testers do.
 - A tester is found to join or leave a trial just when they do. After the first stage, they only
   leave one whose percentage was lowered.
-- The counts of old members, members, joins, leaves, exceptions and testers who change groups are
-  exact. Each stage's members are the last one's, plus those who joined, less those who left.
+- The counts of old members, members, joins, leaves, exceptions, seated testers and testers who change
+  groups are exact. Each stage's members are the last one's, plus those who joined, less those who
+  left.
 
 ## What's only tested
 Reading the two files, the Go module and the Go code that calls it, the even spread of testers over
-slots, the headcount and the percentages in `compare`, turning the results into rows and messages,
-and that `--out` is saved all or nothing and never over an input.
+usual slots, how near a group comes to its planned size, the headcount and the percentages in
+`compare`, turning the results into rows and messages, and that `--out` is saved all or nothing and
+never over an input.
 
-test/model.py compares all four commands with a separate model on 600 random plans: every row and its
-order, every figure, and every line of a refusal. It also checks 1,000 random edits, and who gains or
-loses a trial in each that's accepted. Each command is run on a million testers, with and without the
-check, which takes about 1.5 seconds, and so is a refusal with a million conflicts.
+test/model.py compares all four commands with a separate model on 1,200 random plans: every row and
+its order, every figure, and every line of a refusal. It also checks 2,000 random edits, and who gains
+or loses a trial in each that's accepted. Half of the plans and edits are drawn with carries. Each
+command is run on a million testers, with and without the check, and with carries, which takes about
+1.5 seconds, and so is a refusal with a million conflicts.
 
 ## What's checked at run time
 The size of each answer from Go. Also, as the plan is read, that it has a stage, that no name is
-blank, that percentages and weights are in range, and that a set's weights add up to at most 100.
+blank, that percentages, weights and carries are in range, and that a set's weights add up to at most
+100.

@@ -66,3 +66,17 @@ expect_text err 'dev is protected, and has both tabs and sidebar today'
 sed -E 's/"weight": [0-9]+/"weight": 50/g' "$example/plan.json" > edited
 expect_exit 1 "$PROGRAM" compare edited "$example/testers.csv" --in-use "$example/plan.json" --at pilot
 expect_text err 'at the stage pilot, the edit reshuffles sidebar'
+
+# README.md's table for choosing a carry has the figures that compare gives.
+awk 'BEGIN { print "id,status"; for (n = 0; n < 5000; n++) print "tester-" n ",existing" }' > testers
+for carry in 20 60 80; do
+  printf '{"stages": ["a", "b", "c"], "trials": [%s, "carry": %s}]}' \
+    '{"name": "dark-mode", "old_percent": 20, "percents": [20, 60, 80]' "$carry" > plan
+  expect_exit 0 "$PROGRAM" compare plan testers
+  row=$(awk '
+    NF == 8 && $1 == "dark-mode" { sizes = sizes " | " $4; if ($2 == "a") left = $7 }
+    END { print "| " $2 + 0 " | " $3 sizes " | " left " |" }
+  ' out)
+  tr -d , < "$(dirname "$0")/../README.md" > readme
+  expect_text readme "$row"
+done
