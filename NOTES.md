@@ -1,7 +1,16 @@
 # Notes
 
 ## Open questions
-None.
+**What should staff get when two exclusive trials are both above 0%?** They're meant to have every
+trial that's above 0%, but rule 2 forbids having both. For now, if anyone is staff, a plan with such a
+stage is refused with the conflict named. That includes example/plan.json.
+
+Giving them one of the two would break rules 1 and 7. Staff have tabs while only tabs is on, and
+sidebar while only sidebar is, so whichever is chosen when both are on, turning it on takes the other
+away. To accept these plans, the owner could choose one of these:
+- Exempt staff from rule 2, if the features can really run together.
+- Seat staff in slot 0 of every ring. That keeps every rule below, and gives them each trial that's in
+  no set and the first of each set, but not the set's others, even while the first is at 0%.
 
 ## Rules that must always hold
 1. Raising a trial's percentage never takes it away from a tester, whether a later stage raises it,
@@ -18,14 +27,17 @@ None.
 8. An accepted, checked edit takes no trial from a protected tester.
 9. The check names every trial that the edit drops, gives another `old_percent` or reshuffles, and
    no other. It never refuses an edit to the stages' percentages alone.
-10. At or below its carry, a trial goes to no existing tester who lacks it today.
+10. At or below its carry, a trial goes to no existing tester who lacks it today. Carries don't apply
+    to staff.
 11. At or above its carry, every existing tester who has a trial today keeps it, unless they also have
     another carried trial of its set today.
+12. No staff tester has a trial that's at 0%.
+13. Making one tester staff changes no other tester's groups.
 
 ## Other rules
 - The move from the old module to the first stage isn't a raise, even if the percentage goes up. It
-  may take a trial from any tester whom neither protection nor a carry keeps in it, and each such
-  change is reported.
+  may take a trial from any tester who isn't kept in it by protection, a carry or being staff, and
+  each such change is reported.
 - A protected tester's old group is all that the old module gave them. So they keep a trial that's at
   0%, stay out of one that's at 100%, and join no new trial, until their protection is removed.
 - The plan is the only record of the old module's features. One that it leaves out is neither
@@ -34,7 +46,8 @@ None.
 - Percentages and weights are whole numbers, and a weight is at least 1. A percentage is a share of
   the whole ring, even in an exclusive set. It may go down, and the testers who joined last leave
   first.
-- Protected testers don't use up a trial's percentage, so a group can be above or below its plan.
+- Protected testers and staff don't use up a trial's percentage, so a group can be above or below its
+  plan.
 - A trial can be in only one exclusive set. If A excludes B and B excludes C, put all three in one.
 - A set may have a trial's name only if it lists that trial. If that trial comes first, it keeps the
   testers that it had by itself, so long as the set brings no other carry.
@@ -43,8 +56,10 @@ None.
 - A carry that doesn't suit its trial or its set is named after the plan's other mistakes, and ahead
   of any overlap. Trials come first, in plan order, and then sets.
 - Two exclusive trials are a conflict for a protected tester who has both, even if one is at 0%.
+- A staff tester has every trial that's above 0%. So two exclusive trials are a conflict for each of
+  them if both are above 0% at any one stage, even one that's past. The first such stage is named.
 - A refusal names the first overlap of slots, by trials and then by stage, and nothing else. If
-  there's none, it names every protected tester's conflict, by trials and then by tester.
+  there's none, it names every protected or staff tester's conflict, by trials and then by tester.
 - A run with several faults stops at the first of these: the options, the plan, the testers, their
   conflicts, the plan in use, a stage that it lacks, a stage that the edited plan lacks, the check of
   the edit, and `--out` naming an input. So a plan with an overlap or a conflict exits with 1 even if
