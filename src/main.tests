@@ -291,7 +291,7 @@ test "a file that could hide a tester's protection is turned down" with scenario
     ("id,status,note\nann,new,\"x\ndev,protected,y\n", "a quote isn't closed, on line 2"),
     (
       "id,status\ndev, protected\n",
-      "status: must be one of the allowed values (new, existing, protected), on line 2",
+      "status: must be one of the allowed values (new, existing, protected, staff), on line 2",
     ),
   )
   with_tool(() => {
@@ -769,6 +769,60 @@ test "a carried trial may head a set of its name, and one at 0% may gain a carry
       "trial      carry  seated",
       "dark-mode    60%       -",
       "tabs         55%       -",
+    ])
+  })
+}
+
+// Dev and Gus are staff.
+fn with_staff(scene: fn()) {
+  with_ten_testers(() => {
+    people = read_file("testers") else panic("the testers were written")
+    write_file(
+      "testers",
+      people.replace("dev,existing", "dev,staff").replace("gus,existing", "gus,staff"),
+    )
+    scene()
+  })
+}
+
+test "the headcount ends with staff, if there are any" with scenarios {
+  with_staff(() => {
+    write_carried_dark_mode()
+    expect run_command("compare plan testers").stdout.lines()[0]
+      == "testers: 2 new, 5 existing, 1 protected, 2 staff"
+  })
+}
+
+test "staff is written in lower case, like the other statuses" with scenarios {
+  with_tool(() => {
+    write_file("testers", "id,status\ndev,Staff\n")
+    expect run_command("members plan testers") == failed(
+      2,
+      "testers: status: must be one of the allowed values (new, existing, protected, staff), "
+        + "on line 2",
+    )
+  })
+}
+
+test "with no staff, compare doesn't mention them" with scenarios {
+  with_ten_testers(() => {
+    write_plan("plan", ["pilot", "wide"], [("dark-mode", 20, [24, 60])], carries: [
+      ("dark-mode", 60),
+    ])
+    expect run_command("compare plan testers") == printed([
+      "testers: 2 new, 7 existing, 1 protected",
+      "",
+      "trial      stage  planned  actual  members  joined  left  exceptions",
+      "dark-mode  (old)      20%   50.0%        4",
+      "dark-mode  pilot      24%   30.0%        3       0     1           3",
+      "dark-mode  wide       60%   60.0%        6       3     0           4",
+      "",
+      "stage  testers who change groups",
+      "pilot                          1",
+      "wide                           3",
+      "",
+      "trial      carry  seated",
+      "dark-mode    60%   42.9%",
     ])
   })
 }

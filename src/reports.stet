@@ -12,8 +12,9 @@ pub fn compare(rollout: Rollout, add: fn([u8]) fails io.Error) {
 }
 
 fn headcount(rollout: Rollout) -> Text {
-  counts = Status.all.map(status => {
-    "{rollout.testers.count(tester => tester.status == status)} {status.name}"
+  counts = Status.all.filter_map(status => {
+    count = rollout.testers.count(tester => tester.status == status)
+    if status == :staff and count == 0 { none } else { "{count} {status.name}" }
   })
 
   "testers: {counts.join(", ")}"

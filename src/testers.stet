@@ -1,8 +1,9 @@
 // The list of testers, which is a CSV file with the columns id and status.
 import csv
 
-// A new tester has no old group. A protected one is an existing tester who must keep theirs.
-pub type Status = new | existing | protected
+// A new tester has no old group. A protected one is an existing tester who must keep theirs. Staff
+// have an old group too, and see every trial from the start.
+pub type Status = new | existing | protected | staff
 
 pub data Tester { id: Text, status: Status }
 
