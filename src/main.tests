@@ -827,6 +827,43 @@ test "with no staff, compare doesn't mention them" with scenarios {
   })
 }
 
+// Tabs and sidebar are exclusive, and are at these percentages.
+fn write_layout(file: Str, tabs: List<Int>, sidebar: List<Int>) {
+  write_plan(
+    file,
+    ["pilot", "wide", "final"],
+    [("tabs", 0, tabs), ("sidebar", 0, sidebar)],
+    [("layout", [("tabs", 60), ("sidebar", 40)])],
+  )
+}
+
+test "with staff, a plan is refused if two exclusive trials are on at once" with scenarios {
+  command = each("compare", "changes", "members", "exceptions")
+  with_staff(() => {
+    write_layout("live", [0, 0, 0], [1, 1, 40])
+    write_layout("plan", [0, 1, 60], [1, 1, 40])
+    refusal = refused(["dev", "gus"].map(id => {
+      "{id} is staff, and would have both tabs and sidebar at the stage wide, which the plan "
+        + "makes exclusive"
+    }))
+
+    expect run_command("{command} plan testers") == refusal
+    expect run_checked(command) == refusal
+  })
+}
+
+test "staff and protected testers' conflicts are named together, in order" with scenarios {
+  with_tool(() => {
+    write_file("testers", "id,status\ndev,protected\nbob,staff\neli,existing\njo,protected\n")
+    expect run_command("members plan testers") == refused([
+      "dev is protected, and has both tabs and sidebar today, which the plan makes exclusive",
+      "bob is staff, and would have both tabs and sidebar at the stage pilot, which the plan makes "
+        + "exclusive",
+      "jo is protected, and has both tabs and sidebar today, which the plan makes exclusive",
+    ])
+  })
+}
+
 // Changes one byte of a valid input, or truncates the input there.
 test "a damaged input is read or refused, without a panic or a hang" (
   position: u16,

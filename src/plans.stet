@@ -466,6 +466,17 @@ pub fn Plan.are_exclusive(self, a: Size, b: Size) -> Bool {
   a != b and @places[a].is_in_set_with(@places[b])
 }
 
+// The first stage at which both trials are above 0%.
+pub fn Plan.first_stage_with_both(self, a: Size, b: Size) -> Size? {
+  require a < @trials.size and b < @trials.size
+
+  for stage in 0..@stages.size {
+    if @trials[a].percents[stage] > 0 and @trials[b].percents[stage] > 0 { return stage }
+  }
+
+  none
+}
+
 // The name of the trial's ring.
 pub fn Plan.ring_of(self, trial: Size) -> Str {
   require trial < @trials.size

@@ -97,8 +97,9 @@ spec fn is_open(
     }
 }
 
-// A protected tester whose old group has two trials that the plan makes exclusive.
-pub data Conflict { tester: Text, first: Text, second: Text }
+// A tester whose status calls for two trials that the plan makes exclusive. For staff, `stage` is
+// the first at which both are above 0%. It's none for a protected tester, who has both today.
+pub data Conflict { tester: Text, first: Text, second: Text, stage: Text? = none }
 pub data Conflicts { all: List<Conflict> }
 
 // Whether this tester is protected, and has both of these exclusive trials today.
@@ -168,7 +169,12 @@ spec fn Conflict.names(self, person: Tester, first: Trial, second: Trial) -> Boo
 }
 
 pub fn Conflict.message(self) -> Text {
-  "{@tester} is protected, and has both {@first} and {@second} today, which the plan makes exclusive"
+  reason = match @stage {
+    none => "is protected, and has both {@first} and {@second} today"
+    some(stage) => "is staff, and would have both {@first} and {@second} at the stage {stage}"
+  }
+
+  "{@tester} {reason}, which the plan makes exclusive"
 }
 
 spec fn is_from_go(go: OldModule, plan: Plan, people: [Tester]) -> Bool {
@@ -259,11 +265,20 @@ fn find_conflicts(plan: Plan, people: [Tester], go: OldModule) -> List<Conflict>
       invariant leaves_none_out_before((a, b, 0), conflicts, plan, people, go)
 
       if a > b or not plan.are_exclusive(a, b) { continue }
+      shared_stage = plan.first_stage_with_both(a, b)
       for tester, person in people {
         invariant leaves_none_out_before((a, b, tester), conflicts, plan, people, go)
 
         if person.status == :protected and go.answers[a][tester] and go.answers[b][tester] {
           conflicts.push(Conflict { tester: person.id, first: first.name, second: second.name })
+        } else if person.status == :staff and shared_stage is some(at) {
+          stage = plan.stages[at]
+          conflicts.push(Conflict {
+            tester: person.id,
+            first: first.name,
+            second: second.name,
+            stage,
+          })
         }
       }
     }

@@ -58,6 +58,12 @@ test "each pair that a protected tester can't keep is a conflict" {
   panic("the plan was accepted")
 }
 
+test "staff have no conflict over what they have today, or over rivals that are at 0%" {
+  rollout = apply(three_rivals(100, 100, 0), [Tester { id: "ann", status: :staff }])
+  expect rollout.had(0, 0) and rollout.had(0, 1)
+  expect not rollout.has(0, 0, 0) and not rollout.has(0, 1, 0) and rollout.has(0, 2, 0)
+}
+
 fn crowd() -> List<Tester> {
   List.filled_by(600, n => Tester {
     id: "tester-{n}",
