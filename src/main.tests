@@ -827,6 +827,139 @@ test "with no staff, compare doesn't mention them" with scenarios {
   })
 }
 
+// Dark-mode ends at 0%, and cards starts there.
+fn write_two_lone_trials() {
+  write_plan(
+    "plan",
+    ["pilot", "wide", "final"],
+    [("dark-mode", 20, [1, 20, 0]), ("cards", 0, [0, 5, 50])],
+  )
+}
+
+test "staff have every trial that's above 0%, and none that's at 0%" with scenarios {
+  with_staff(() => {
+    write_two_lone_trials()
+    expect run_command("members plan testers") == printed([
+      "stage,trial,tester",
+      "pilot,dark-mode,ann",
+      "pilot,dark-mode,dev",
+      "pilot,dark-mode,gus",
+      "wide,dark-mode,ann",
+      "wide,dark-mode,bob",
+      "wide,dark-mode,dev",
+      "wide,dark-mode,fay",
+      "wide,dark-mode,gus",
+      "wide,cards,cleo",
+      "wide,cards,dev",
+      "wide,cards,gus",
+      "final,dark-mode,ann",
+      "final,cards,cleo",
+      "final,cards,dev",
+      "final,cards,eli",
+      "final,cards,fay",
+      "final,cards,gus",
+      "final,cards,hana",
+      "final,cards,ivan",
+    ])
+  })
+}
+
+test "staff's first stage is compared with their old group" with scenarios {
+  with_staff(() => {
+    write_two_lone_trials()
+    expect run_command("changes plan testers") == printed([
+      "stage,trial,tester,change",
+      "pilot,dark-mode,cleo,leaves",
+      "pilot,dark-mode,dev,joins",
+      "pilot,dark-mode,jo,leaves",
+      "wide,dark-mode,bob,joins",
+      "wide,dark-mode,fay,joins",
+      "wide,cards,cleo,joins",
+      "wide,cards,dev,joins",
+      "wide,cards,gus,joins",
+      "final,dark-mode,bob,leaves",
+      "final,dark-mode,dev,leaves",
+      "final,dark-mode,fay,leaves",
+      "final,dark-mode,gus,leaves",
+      "final,cards,eli,joins",
+      "final,cards,fay,joins",
+      "final,cards,hana,joins",
+      "final,cards,ivan,joins",
+    ])
+  })
+}
+
+test "staff have an exception wherever their usual slot misses a trial" with scenarios {
+  with_staff(() => {
+    write_two_lone_trials()
+    expect run_command("exceptions plan testers") == printed([
+      "stage,trial,tester,exception",
+      "pilot,dark-mode,ann,include",
+      "pilot,dark-mode,dev,include",
+      "pilot,dark-mode,gus,include",
+      "wide,dark-mode,ann,include",
+      "wide,dark-mode,dev,include",
+      "wide,cards,dev,include",
+      "wide,cards,gus,include",
+      "final,dark-mode,ann,include",
+      "final,cards,ann,exclude",
+    ])
+  })
+}
+
+test "compare counts staff as members, and leaves them out of seated" with scenarios {
+  with_staff(() => {
+    write_plan("plan", ["pilot", "wide"], [("dark-mode", 20, [24, 60])], carries: [
+      ("dark-mode", 60),
+    ])
+    expect run_command("compare plan testers") == printed([
+      "testers: 2 new, 5 existing, 1 protected, 2 staff",
+      "",
+      "trial      stage  planned  actual  members  joined  left  exceptions",
+      "dark-mode  (old)      20%   50.0%        4",
+      "dark-mode  pilot      24%   40.0%        4       1     1           4",
+      "dark-mode  wide       60%   70.0%        7       3     0           5",
+      "",
+      "stage  testers who change groups",
+      "pilot                          2",
+      "wide                           3",
+      "",
+      "trial      carry  seated",
+      "dark-mode    60%   40.0%",
+    ])
+
+    write_file("testers", "id,status\ndev,staff\ngus,staff\n")
+    expect run_command("compare plan testers") == printed([
+      "testers: 0 new, 0 existing, 0 protected, 2 staff",
+      "",
+      "trial      stage  planned  actual  members  joined  left  exceptions",
+      "dark-mode  (old)      20%   50.0%        1",
+      "dark-mode  pilot      24%  100.0%        2       1     0           1",
+      "dark-mode  wide       60%  100.0%        2       0     0           1",
+      "",
+      "stage  testers who change groups",
+      "pilot                          1",
+      "wide                           0",
+      "",
+      "trial      carry  seated",
+      "dark-mode    60%       -",
+    ])
+  })
+}
+
+test "a checked edit may turn one trial off for staff, and another on" with scenarios {
+  with_staff(() => {
+    write_plan("live", ["pilot"], [("dark-mode", 20, [20]), ("cards", 0, [0])])
+    write_plan("plan", ["pilot"], [("dark-mode", 20, [0]), ("cards", 0, [1])])
+    expect run_checked("members") == printed([
+      "stage,trial,tester",
+      "pilot,dark-mode,ann",
+      "pilot,cards,dev",
+      "pilot,cards,gus",
+    ])
+  })
+}
+
 // Tabs and sidebar are exclusive, and are at these percentages.
 fn write_layout(file: Str, tabs: List<Int>, sidebar: List<Int>) {
   write_plan(
@@ -835,6 +968,15 @@ fn write_layout(file: Str, tabs: List<Int>, sidebar: List<Int>) {
     [("tabs", 0, tabs), ("sidebar", 0, sidebar)],
     [("layout", [("tabs", 60), ("sidebar", 40)])],
   )
+}
+
+test "staff have each of two exclusive trials that take turns" with scenarios {
+  with_tool(() => {
+    write_file("testers", "id,status\ndev,staff\n")
+    write_layout("plan", [1, 0, 0], [0, 1, 0])
+    expect run_command("members plan testers")
+      == printed(["stage,trial,tester", "pilot,tabs,dev", "wide,sidebar,dev"])
+  })
 }
 
 test "with staff, a plan is refused if two exclusive trials are on at once" with scenarios {

@@ -326,14 +326,13 @@ pub fn Rollout.is_seated(self, tester: Size, trial: Size) -> Bool {
 pub fn Rollout.has(self, tester: Size, trial: Size, stage: Size) -> Bool {
   require tester < @testers.size and trial < @plan.trials.size and stage < @plan.stages.size
 
-  // **A protected tester keeps their old group,** and anyone else has the trial that fills their
-  // seat.
-  claim result
-    == if @testers[tester].status == :protected {
-      @go.answers[trial][tester]
-    } else {
-      @plan.fills(@seat(tester, trial), trial, stage)
-    }
+  // **A protected tester keeps their old group, staff have every trial that's above 0%,** and
+  // anyone else has the trial that fills their seat.
+  claim result == match @testers[tester].status {
+    :protected => @go.answers[trial][tester]
+    :staff => @plan.trials[trial].percents[stage] > 0
+    :new | :existing => @plan.fills(@seat(tester, trial), trial, stage)
+  }
 
   // **Carries move only existing testers, and only on their own ring.**
   spec status = @testers[tester].status
@@ -341,8 +340,11 @@ pub fn Rollout.has(self, tester: Size, trial: Size, stage: Size) -> Bool {
     result == @plan.selects(@go.checksums[tester], trial, stage)
   }
 
-  if @testers[tester].status == :protected { return @had(tester, trial) }
-  @plan.span_of(trial, stage).has(@seat(tester, trial))
+  match @testers[tester].status {
+    :protected => @had(tester, trial)
+    :staff => @plan.trials[trial].percents[stage] > 0
+    :new | :existing => @plan.span_of(trial, stage).has(@seat(tester, trial))
+  }
 }
 
 // What the usual slot gives, which is all that the tool that serves trials knows.
@@ -352,7 +354,7 @@ fn Rollout.is_selected(self, tester: Size, trial: Size, stage: Size) -> Bool {
 
 pub type Exception = include | exclude
 
-// What has to override the usual slot, for a tester who is protected or sits elsewhere.
+// What has to override the usual slot, for a tester who is protected, is staff or sits elsewhere.
 pub fn Rollout.exception(self, tester: Size, trial: Size, stage: Size) -> Exception? {
   require tester < @testers.size and trial < @plan.trials.size and stage < @plan.stages.size
 
@@ -362,11 +364,20 @@ pub fn Rollout.exception(self, tester: Size, trial: Size, stage: Size) -> Except
   claim @has(tester, trial, stage) == (result == :include or (is_in_slots and result != :exclude))
   claim if result is some(exception) { (exception == :exclude) == is_in_slots }
 
-  // Without a carry on the ring, only a protected tester has one, and only where the slots disagree
-  // with the old module. A new tester never does.
+  // Staff are included wherever their usual slot misses a trial that's above 0%, and never
+  // excluded.
+  spec is_staff = @testers[tester].status == :staff
+  claim if is_staff {
+    result != :exclude
+      and (result == :include) == (@plan.trials[trial].percents[stage] > 0 and not is_in_slots)
+  }
+
+  // Without a carry on the ring, the only other tester who has one is protected, and only where the
+  // slots disagree with the old module. A new tester never does.
   spec is_protected = @testers[tester].status == :protected
   spec was_in = @go.answers[trial][tester]
-  claim if @testers[tester].status != :existing or not @plan.has_a_carry_on_ring(trial) {
+  claim if not is_staff
+      and (@testers[tester].status != :existing or not @plan.has_a_carry_on_ring(trial)) {
     (result == :include) == (is_protected and was_in and not is_in_slots)
       and (result == :exclude) == (is_protected and not was_in and is_in_slots)
   }
@@ -387,9 +398,11 @@ pub proof fn todays_testers_come_first(
   require trial < rollout.plan.trials.size and stage < rollout.plan.stages.size
   require rollout.plan.trials[trial].carry == carry
 
-  // **At or below its carry, a trial goes to no existing tester who lacks it today.**
+  // **At or below its carry, a trial goes to no existing tester who lacks it today.** Carries
+  // don't apply to staff.
   spec percent = rollout.plan.trials[trial].percents[stage]
-  claim if percent <= carry and not rollout.had(tester, trial) {
+  spec is_staff = rollout.testers[tester].status == :staff
+  claim if percent <= carry and not rollout.had(tester, trial) and not is_staff {
     not rollout.has(tester, trial, stage)
   }
 
