@@ -59,6 +59,21 @@ test "$(grep -c -e '^pilot,tabs,' -e '^pilot,dark-mode,.*,joins$' changes)" -eq 
 test "$(figure dark-mode wide 5)" -eq "$(figure dark-mode '(old)' 5)"
 test "$(awk 'NF == 8 && $1 == "dark-mode" && ($3 - $4) ^ 2 < 1' compare | wc -l)" -eq 3
 
+# One tester in ten is staff, and the exclusive trials take turns.
+sed 's/7,existing$/7,staff/' testers > with-staff
+sed -e 's/10, 60, 100/10, 0, 100/' -e 's/5, 40, 0/0, 40, 0/' carried > turns
+for command in compare changes members exceptions; do
+  "$PROGRAM" "$command" turns with-staff --in-use turns --at wide --out "$command"
+done
+test "$(head -n 1 compare)" = 'testers: 0 new, 899000 existing, 1000 protected, 100000 staff'
+test "$(total 5)" -eq "$(grep -c ,tester- members)"
+test "$(total 8)" -eq "$(grep -c ,tester- exceptions)"
+
+# Staff have the six that are above 0%, and everyone else has what they would without staff.
+test "$(grep -c '7$' members)" -eq 600000
+"$PROGRAM" members turns testers | grep -v '7$' > others
+grep -v '7$' members | cmp - others
+
 # However many conflicts there are, a refusal names each one, in order.
 sed 's/,existing$/,protected/' testers > all-protected
 sed -E 's/"old_percent": [0-9]+/"old_percent": 100/' plan > all-had-both

@@ -107,14 +107,17 @@ def overlaps(plan):
 
 
 def conflicts(plan, testers):
-    return [
-        f"{tester} is protected, and has both {a['name']} and {b['name']} today, "
-        "which the plan makes exclusive"
-        for a, b in rivals(plan)
-        for both in [old_members(a, testers) & old_members(b, testers)]
-        for tester, status in testers.items()
-        if status == "protected" and tester in both
-    ]
+    reasons = []
+    for a, b in rivals(plan):
+        both = f"both {a['name']} and {b['name']}"
+        had_both = old_members(a, testers) & old_members(b, testers)
+        stages = [name for name, *pair in zip(plan["stages"], a["percents"], b["percents"]) if all(pair)]
+        for tester, status in testers.items():
+            if status == "protected" and tester in had_both:
+                reasons.append(f"{tester} is protected, and has {both} today")
+            if status == "staff" and stages:
+                reasons.append(f"{tester} is staff, and would have {both} at the stage {stages[0]}")
+    return [f"{reason}, which the plan makes exclusive" for reason in reasons]
 
 
 def breach(in_use, edited, trial, stage_name):
@@ -144,7 +147,9 @@ def groups(plan, testers, trial, stage):
     ring, slots = ring_and_slots(plan, trial, stage)
     selected = {tester for tester in testers if slot(tester, ring) in slots}
     seated = {tester for tester, seat in seats(plan, testers, ring).items() if seat in slots}
-    return seated - protected | old_members(trial, testers) & protected, selected
+    staff = {tester for tester, status in testers.items() if status == "staff"}
+    members = seated - protected - staff | old_members(trial, testers) & protected
+    return members | staff if slots else members, selected
 
 
 def csv_reports(plan, testers):
@@ -179,13 +184,14 @@ def comparison(plan, testers, reports):
     """Returns the lines of `compare`, unpadded. Its figures are counted from the CSV rows."""
     count = Counter(testers.values())
     lines = [
-        f"testers: {count['new']} new, {count['existing']} existing, {count['protected']} protected",
+        f"testers: {count['new']} new, {count['existing']} existing, {count['protected']} protected"
+        + (f", {count['staff']} staff" if count["staff"] else ""),
         "",
         "trial stage planned actual members joined left exceptions",
     ]
     for trial in plan["trials"]:
         name, old = trial["name"], len(old_members(trial, testers))
-        actual = percentage(old, count["existing"] + count["protected"])
+        actual = percentage(old, count["existing"] + count["protected"] + count["staff"])
         lines.append(f"{name} (old) {trial['old_percent']}% {actual} {old}")
         for stage, percent in zip(plan["stages"], trial["percents"]):
             members, changes, exceptions = (
@@ -263,7 +269,7 @@ def check(plan, testers):
 
 def puts_todays_testers_first(plan, testers, member_rows):
     """Goes by who has each trial, and not by where they sit."""
-    existing = {tester for tester, status in testers.items() if status != "new"}
+    existing = {tester for tester, status in testers.items() if status in ("existing", "protected")}
     for trial in plan["trials"]:
         if "carry" not in trial:
             continue
@@ -449,25 +455,30 @@ def check_random_edit(rng, plan, testers, edits_a_carry=False):
     return check_edit(command, in_use, edited, testers, rng.choice(plan["stages"]))
 
 
-rng = random.Random(1)
-for make_plan, make_testers in [(random_plan, random_testers), (odd_plan, odd_testers)]:
-    outcomes = Counter(check(make_plan(rng), make_testers(rng)) for _ in range(300))
-    assert len(outcomes) == 3 and min(outcomes.values()) >= 20, outcomes
+def main():
+    rng = random.Random(1)
+    for make_plan, make_testers in [(random_plan, random_testers), (odd_plan, odd_testers)]:
+        outcomes = Counter(check(make_plan(rng), make_testers(rng)) for _ in range(300))
+        assert len(outcomes) == 3 and min(outcomes.values()) >= 20, outcomes
 
-for make_plan, make_testers in [(random_plan, random_testers), (odd_plan, odd_testers)]:
-    outcomes = Counter()
-    for _ in range(500):
-        outcomes.update(check_random_edit(rng, make_plan(rng), make_testers(rng)))
-    assert len(outcomes) == 6 and min(outcomes.values()) >= 10, outcomes
+    for make_plan, make_testers in [(random_plan, random_testers), (odd_plan, odd_testers)]:
+        outcomes = Counter()
+        for _ in range(500):
+            outcomes.update(check_random_edit(rng, make_plan(rng), make_testers(rng)))
+        assert len(outcomes) == 6 and min(outcomes.values()) >= 10, outcomes
 
-for make_plan, make_testers in [(random_plan, random_testers), (odd_plan, odd_testers)]:
-    outcomes = Counter(
-        check(with_carries(rng, make_plan(rng)), make_testers(rng)) for _ in range(300)
-    )
-    assert len(outcomes) == 4 and min(outcomes.values()) >= 10, outcomes
+    for make_plan, make_testers in [(random_plan, random_testers), (odd_plan, odd_testers)]:
+        outcomes = Counter(
+            check(with_carries(rng, make_plan(rng)), make_testers(rng)) for _ in range(300)
+        )
+        assert len(outcomes) == 4 and min(outcomes.values()) >= 10, outcomes
 
-    outcomes = Counter()
-    for number in range(500):
-        plan = with_carries(rng, make_plan(rng))
-        outcomes.update(check_random_edit(rng, plan, make_testers(rng), number % 3 == 0))
-    assert len(outcomes) == 6 and min(outcomes.values()) >= 5, outcomes
+        outcomes = Counter()
+        for number in range(500):
+            plan = with_carries(rng, make_plan(rng))
+            outcomes.update(check_random_edit(rng, plan, make_testers(rng), number % 3 == 0))
+        assert len(outcomes) == 6 and min(outcomes.values()) >= 5, outcomes
+
+
+if __name__ == "__main__":
+    main()
