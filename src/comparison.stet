@@ -25,6 +25,14 @@ pub fn change(rollout: Rollout, tester: Size, trial: Size, stage: Size) -> Chang
 
   // What must never happen, whatever the rule above says.
   claim if rollout.testers[tester].status == :protected { result is none }
+  claim if rollout.testers[tester].status == :staff {
+    if rollout.plan.trials[trial].percents[stage] == 0 {
+      result != :joins
+    } else {
+      result != :leaves
+    }
+  }
+
   claim if result == :leaves and stage > 0 {
     rollout.plan.trials[trial].percents[stage] < rollout.plan.trials[trial].percents[stage - 1]
   }

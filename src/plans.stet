@@ -466,9 +466,28 @@ pub fn Plan.are_exclusive(self, a: Size, b: Size) -> Bool {
   a != b and @places[a].is_in_set_with(@places[b])
 }
 
+// Whether some stage has both trials above 0%.
+pub spec fn Plan.runs_both_at_once(self, a: Size, b: Size) -> Bool {
+  require a < @trials.size and b < @trials.size
+
+  any stage in 0..@stages.size { @runs_both(a, b, stage) }
+}
+
+pub spec fn Plan.runs_both(self, a: Size, b: Size, stage: Size) -> Bool {
+  require a < @trials.size and b < @trials.size and stage < @stages.size
+
+  @trials[a].percents[stage] > 0 and @trials[b].percents[stage] > 0
+}
+
 // The first stage at which both trials are above 0%.
 pub fn Plan.first_stage_with_both(self, a: Size, b: Size) -> Size? {
   require a < @trials.size and b < @trials.size
+  claim (result is not none) == @runs_both_at_once(a, b)
+  claim if result is some(first) {
+    first < @stages.size
+      and @runs_both(a, b, first)
+      and every earlier in 0..first { not @runs_both(a, b, earlier) }
+  }
 
   for stage in 0..@stages.size {
     if @trials[a].percents[stage] > 0 and @trials[b].percents[stage] > 0 { return stage }

@@ -37,6 +37,7 @@ spec fn has_no_conflict(plan: Plan, people: [Tester], go: OldModule) -> Bool {
       if a < b and plan.are_exclusive(a, b) {
         every tester, person in people {
           not (person.status == :protected and go.answers[a][tester] and go.answers[b][tester])
+            and not (person.status == :staff and plan.runs_both_at_once(a, b))
         }
       }
     }
@@ -102,7 +103,8 @@ spec fn is_open(
 pub data Conflict { tester: Text, first: Text, second: Text, stage: Text? = none }
 pub data Conflicts { all: List<Conflict> }
 
-// Whether this tester is protected, and has both of these exclusive trials today.
+// Whether these trials are exclusive, and the tester is protected and has both today, or is staff
+// and would have both at some stage.
 spec fn is_conflict(
   plan: Plan,
   people: [Tester],
@@ -115,9 +117,8 @@ spec fn is_conflict(
   require tester < people.size and a < plan.trials.size and b < plan.trials.size
 
   plan.are_exclusive(a, b)
-    and people[tester].status == :protected
-    and go.answers[a][tester]
-    and go.answers[b][tester]
+    and ((people[tester].status == :protected and go.answers[a][tester] and go.answers[b][tester])
+      or (people[tester].status == :staff and plan.runs_both_at_once(a, b)))
 }
 
 spec fn is_real(conflict: Conflict, plan: Plan, people: [Tester], go: OldModule) -> Bool {
@@ -126,7 +127,14 @@ spec fn is_real(conflict: Conflict, plan: Plan, people: [Tester], go: OldModule)
   any a, first in plan.trials {
     any b, second in plan.trials {
       any tester, person in people {
-        conflict.names(person, first, second) and is_conflict(plan, people, go, tester, a, b)
+        conflict.names(person, first, second)
+          and is_conflict(plan, people, go, tester, a, b)
+          and conflict.stage
+            == if person.status == :staff {
+              plan.first_stage_with_both(a, b).map(at => plan.stages[at])
+            } else {
+              none
+            }
       }
     }
   }
@@ -269,17 +277,16 @@ fn find_conflicts(plan: Plan, people: [Tester], go: OldModule) -> List<Conflict>
       for tester, person in people {
         invariant leaves_none_out_before((a, b, tester), conflicts, plan, people, go)
 
-        if person.status == :protected and go.answers[a][tester] and go.answers[b][tester] {
-          conflicts.push(Conflict { tester: person.id, first: first.name, second: second.name })
-        } else if person.status == :staff and shared_stage is some(at) {
-          stage = plan.stages[at]
-          conflicts.push(Conflict {
-            tester: person.id,
-            first: first.name,
-            second: second.name,
-            stage,
-          })
+        stage: Text? = match person.status {
+          :protected if go.answers[a][tester] and go.answers[b][tester] => none
+          :staff if shared_stage is some(at) => plan.stages[at]
+          else => continue
         }
+
+        conflict = Conflict { tester: person.id, first: first.name, second: second.name, stage }
+        prove is_conflict(plan, people, go, tester, a, b) and not has_no_conflict(plan, people, go)
+        prove is_real(conflict, plan, people, go)
+        conflicts.push(conflict)
       }
     }
   }
@@ -489,6 +496,26 @@ spec fn is_same_tester(before: Rollout, after: Rollout, tester: Size) -> Bool {
     }
 }
 
+// **Making one tester staff changes no other tester's groups.** Nor does anything else about the
+// rest of the list.
+pub proof fn a_testers_groups_dont_depend_on_others(
+  before: Rollout,
+  after: Rollout,
+  tester: Size,
+  trial: Size,
+  stage: Size,
+) {
+  require before.plan == after.plan and is_same_tester(before, after, tester)
+  require trial < before.plan.trials.size and stage < before.plan.stages.size
+
+  claim before.had(tester, trial) == after.had(tester, trial)
+  claim before.has(tester, trial, stage) == after.has(tester, trial, stage)
+
+  plans.the_same_carries_are_kept(before.plan, after.plan, trial)
+  plans.a_name_has_one_trial(before.plan)
+  the_seat_stays(before, after, (tester, tester), (trial, trial))
+}
+
 pub proof fn an_accepted_edit_harms_nobody(
   before: Rollout,
   after: Rollout,
@@ -533,7 +560,7 @@ pub proof fn an_accepted_edit_harms_nobody(
   }
 }
 
-// **Nobody is in two trials that one exclusive set lists,** whether they're protected or not.
+// **Nobody is in two trials that one exclusive set lists,** whatever their status.
 pub proof fn nobody_is_in_two_exclusive_trials(
   rollout: Rollout,
   set: ExclusiveSet,
