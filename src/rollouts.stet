@@ -511,7 +511,6 @@ pub proof fn a_testers_groups_dont_depend_on_others(
   claim before.had(tester, trial) == after.had(tester, trial)
   claim before.has(tester, trial, stage) == after.has(tester, trial, stage)
 
-  plans.the_same_carries_are_kept(before.plan, after.plan, trial)
   plans.a_name_has_one_trial(before.plan)
   the_seat_stays(before, after, (tester, tester), (trial, trial))
 }
