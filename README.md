@@ -21,7 +21,7 @@ the folder tmp/main.foreign, which has to stay beside it.
 | `compare` | A table of each trial's size under the old module and at each stage, how many testers change groups, and the share that's `seated` in each carry |
 | `changes` | CSV of who `joins` or `leaves` each trial at each stage. The first stage is compared with the old module |
 | `members` | CSV of who is in each trial at each stage, with the exceptions applied |
-| `exceptions` | CSV of whom to `include` or `exclude`, against their usual slots, which are all that the tool that serves trials knows. It lists protected testers, and existing ones whom a carry seats elsewhere |
+| `exceptions` | CSV of whom to `include` or `exclude`, against their usual slots, which are all that the tool that serves trials knows. It lists protected testers, staff, and existing testers whom a carry seats elsewhere |
 
 `--out FILE` saves any of them, all or nothing. The exit code is 1 if the plan is refused, 2 for a
 mistake in an input or an option, and 3 if the output can't be written. A refused plan writes no
@@ -32,7 +32,8 @@ report, and says why:
 
 ## The inputs
 **The testers** are a CSV file with the columns `id` and `status`. A status is `existing`,
-`protected` (an existing tester who must keep just the trials that they have today) or `new`.
+`protected` (an existing tester who must keep just the trials that they have today), `new` or
+`staff` (who see trials from the start, below).
 
 **Protect testers before the first stage.** A protected tester's group is all that the old module
 gave them, and nothing else. So protecting someone partway through puts them back in that group, and
@@ -90,7 +91,7 @@ An `existing` tester's open slots on a ring are those carried by the trials that
 if that makes none, those that no trial carries. With N of them in rising order, counted from 0, and
 usual slot S, their *seat* is the one at S × N / 100, rounded down. They have whichever trial fills
 it. So here usual slot 75 becomes 45 for someone who has dark-mode today, and 90 for someone who
-doesn't. Carries don't affect `new` or `protected` testers.
+doesn't. Carries don't affect `new`, `protected` or `staff` testers.
 
 A carry is a whole number from 1 to 99, and needs an `old_percent` above 0. In a set it's at most the
 trial's weight, and the set's carries add up to at most 99. Anything else is a mistake.
@@ -121,6 +122,25 @@ trial on its ring that's at 1% to 99%, and a checked edit is refused for it.
 usual slot to a seat. They can lose a trial that way. No report shows it as a change, and the check of
 an edit doesn't see it.
 
+## Letting staff see trials from the start
+At each stage, a `staff` tester has every trial that's above 0%, whatever their slot, and none that's
+at 0%. They have an old group, as `existing` testers do, and count like any other member. They don't
+use up a trial's percentage, so a group can be above its plan. `exceptions` includes them wherever
+their usual slot misses a trial, and `seated` leaves them out. If anyone is staff, the first line of
+`compare` ends with their count.
+
+**Staff can't have two exclusive trials either.** So if anyone is staff, a plan is refused if any
+stage has two trials of one set above 0%, as the example's plan does:
+
+    betagroups: dev is staff, and would have both tabs and sidebar at the stage pilot, which the plan makes exclusive
+    betagroups: the plan is refused
+
+Run such trials at different stages, or list nobody as staff while they run together.
+
+**Taking `staff` from someone can take trials from them,** since they go back to what their slot or
+their protection gives. Making a protected tester staff ends their protection, so they lose any trial
+that's at 0%. No report shows either as a change, and the check of an edit doesn't see them.
+
 ## Checking an edit
 Once testers are on a plan, edit a copy. Give any command the copy as its plan, with the plan that
 they're on as `--in-use`, and the stage that they've reached as `--at`. **An edit that's made without
@@ -150,9 +170,9 @@ trial named spare at 0%, and list spare, sidebar and tabs with weights of 30, 50
 starts at slot 30, and tabs runs from slot 80 round to 29.
 
 An accepted edit gives the same report as it does without the options, so `changes` doesn't compare
-the two plans. A plan with an overlap or a protected tester's conflict is refused for that alone. The
-exit code is 2 for one option without the other, a stage that either plan lacks, a plan in use that
-can't be read or has a mistake or an overlap, and `--out` naming the plan in use.
+the two plans. A plan with an overlap, or a protected or staff tester's conflict, is refused for that
+alone. The exit code is 2 for one option without the other, a stage that either plan lacks, a plan in
+use that can't be read or has a mistake or an overlap, and `--out` naming the plan in use.
 
 ## What's proved
 The proofs start from the plan and the testers once they've been read, and hold whatever the Go
@@ -162,9 +182,12 @@ module answers, unless they say otherwise. They stop short of the text of a repo
 - A trial at N% picks the testers in just N of the 100 slots. By itself it has the first N on its own
   ring, and in a set it starts after the weights that are listed before it. How a checksum and a
   ring's name become a usual slot is only tested.
-- A protected tester has just the trials that the old module gave them, at every stage. Everyone else
-  has the trials that fill their seats. An existing tester's seat is the one that's described above.
-  A new tester's is their usual slot, and so is everyone's on a ring without a carry.
+- A protected tester has just the trials that the old module gave them, at every stage. Staff have
+  every trial that's above 0%, and none that's at 0%. Everyone else has the trials that fill their
+  seats. An existing tester's seat is the one that's described above. A new tester's is their usual
+  slot, and so is everyone's on a ring without a carry.
+- Making one tester staff changes no other tester's groups, if the plan is still accepted. That takes
+  Go to give the same answers for the others, which is only tested.
 - At or below its carry, a trial goes to no existing or protected tester who lacks it today. At or
   above, each who has it today keeps it, unless they also have another carried trial of its set today.
 - Nobody is in two trials of one exclusive set, and no ID belongs to two testers.
@@ -180,15 +203,17 @@ module answers, unless they say otherwise. They stop short of the text of a repo
 
 **Which plans are accepted**
 - A plan that has been read is accepted unless it has a mistake, two exclusive trials would share a
-  slot, a protected tester has two exclusive trials today, or it's checked as an edit and fails. A
-  mistake is a repeated name, a wrong number of percentages, a trial that's unknown or listed twice
-  under `exclusive`, a set named after a trial that isn't in it, a carry with an `old_percent` of 0 or
-  above its trial's weight, or carries in one set that add up to more than 99.
+  slot, a protected tester has two exclusive trials today, someone is staff and two exclusive trials
+  are above 0% at one stage, or it's checked as an edit and fails. A mistake is a repeated name, a
+  wrong number of percentages, a trial that's unknown or listed twice under `exclusive`, a set named
+  after a trial that isn't in it, a carry with an `old_percent` of 0 or above its trial's weight, or
+  carries in one set that add up to more than 99.
 - Trials that stay within their weights never share a slot.
 - The mistake or the overlap that's named is one that the plan really has. That the overlap is the
   first one is only tested.
-- A refusal over protection lists every protected tester's conflict, and only real ones. Their order,
-  and that none is listed twice, are only tested.
+- A refusal over conflicts lists every protected or staff tester's, and only real ones. A staff
+  tester's has the first stage at which both trials are above 0%. Their order, and that none is listed
+  twice, are only tested.
 - No report is printed or saved until the plan has been accepted. The exit code is 1 just when it's
   refused.
 
@@ -199,14 +224,16 @@ module answers, unless they say otherwise. They stop short of the text of a repo
   gives the same answer to the same question, and it gives nobody a trial at 0%.
 - The check names each trial that's dropped, given another `old_percent` or reshuffled, and no other.
   It names each once, for the first of those, in the order of the plan in use.
-- The check never refuses an edit to the stages' percentages alone, though an overlap still can.
+- The check never refuses an edit to the stages' percentages alone, though an overlap or a staff
+  tester's conflict still can.
 - With `--in-use`, no report is printed or saved until the check has accepted the edit at the stage
   that `--at` names. Once the edited plan has passed by itself, a fault in the plan in use, or a stage
   that either plan lacks, exits with 2.
 
 **What the reports are made from**
 - The usual slots, with the exceptions applied, give exactly the members, and no exception is
-  needless. A new tester has none, and on a ring without a carry only protected testers do.
+  needless. A new tester has none, and on a ring without a carry only protected testers and staff do.
+  Staff are never excluded.
 - A tester is found to join or leave a trial just when they do. After the first stage, they only
   leave one whose percentage was lowered.
 - The counts of old members, members, joins, leaves, exceptions, seated testers and testers who change
@@ -221,9 +248,10 @@ never over an input.
 
 test/model.py compares all four commands with a separate model on 1,200 random plans: every row and
 its order, every figure, and every line of a refusal. It also checks 2,000 random edits, and who gains
-or loses a trial in each that's accepted. Half of the plans and edits are drawn with carries. Each
-command is run on a million testers, with and without the check, and with carries, which takes about
-1.5 seconds, and so is a refusal with a million conflicts.
+or loses a trial in each that's accepted. Half of the plans and edits are drawn with carries.
+test/staff.py does the same for 400 more plans and 600 more edits, on lists with staff. Each command
+is run on a million testers, with and without the check, with carries and with staff, which takes
+about 1.5 seconds, and so is a refusal with a million conflicts.
 
 ## What's checked at run time
 The size of each answer from Go. Also, as the plan is read, that it has a stage, that no name is

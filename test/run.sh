@@ -55,12 +55,15 @@ expect_text err 'no such file or folder'
 expect_exit 0 "$PROGRAM" --help
 expect_text out usage
 
-# The example in README.md is accepted, and is refused once Dev is protected.
+# The example in README.md is accepted, and is refused once Dev is protected or staff.
 example="$(dirname "$0")/../example"
 expect_exit 0 "$PROGRAM" compare "$example/plan.json" "$example/testers.csv"
 sed 's/^dev,existing/dev,protected/' "$example/testers.csv" > testers
 expect_exit 1 "$PROGRAM" compare "$example/plan.json" testers
 expect_text err 'dev is protected, and has both tabs and sidebar today'
+sed 's/^dev,existing/dev,staff/' "$example/testers.csv" > testers
+expect_exit 1 "$PROGRAM" compare "$example/plan.json" testers
+expect_text err 'dev is staff, and would have both tabs and sidebar at the stage pilot'
 
 # README.md's example of an edit is refused.
 sed -E 's/"weight": [0-9]+/"weight": 50/g' "$example/plan.json" > edited
