@@ -138,8 +138,9 @@ stage has two trials of one set above 0%, as the example's plan does:
 Run such trials at different stages, or list nobody as staff while they run together.
 
 **Taking `staff` from someone can take trials from them,** since they go back to what their slot or
-their protection gives. Making a protected tester staff ends their protection, so they lose any trial
-that's at 0%. No report shows either as a change, and the check of an edit doesn't see them.
+their protection gives. No report shows that as a change. Making a protected tester staff ends their
+protection, so they lose any trial that's at 0%. `changes` lists that under the stage at which the
+trial went to 0%, which may be past. The check of an edit sees neither.
 
 ## Checking an edit
 Once testers are on a plan, edit a copy. Give any command the copy as its plan, with the plan that
@@ -175,55 +176,60 @@ alone. The exit code is 2 for one option without the other, a stage that either 
 use that can't be read or has a mistake or an overlap, and `--out` naming the plan in use.
 
 ## What's proved
-The proofs start from the plan and the testers once they've been read, and hold whatever the Go
-module answers, unless they say otherwise. They stop short of the text of a report or a message.
+All of these rules have the same limits:
+- They're about the plan and the testers once they've been read, and stop short of the text of a
+  report or a message.
+- A tester's old group, or what they have "today", is what the Go module answers for their ID and each
+  listed trial's name and `old_percent`. A new tester has none. It's proved that Go's answers and
+  checksums are the ones used, but not that the plan describes the old module truly.
+- A rule that compares two runs is about a tester whose status is the same in both. It assumes that Go
+  gives the same answer to the same question, which is only tested.
 
-**Who is in a trial**
-- A trial at N% picks the testers in just N of the 100 slots. By itself it has the first N on its own
-  ring, and in a set it starts after the weights that are listed before it. How a checksum and a
-  ring's name become a usual slot is only tested.
-- A protected tester has just the trials that the old module gave them, at every stage. Staff have
-  every trial that's above 0%, and none that's at 0%. Everyone else has the trials that fill their
-  seats. An existing tester's seat is the one that's described above. A new tester's is their usual
-  slot, and so is everyone's on a ring without a carry.
-- Making one tester staff changes no other tester's groups, if the plan is still accepted. That takes
-  Go to give the same answers for the others, which is only tested.
+**Who is in a trial, in an accepted plan**
+- A trial at N% fills just N of the 100 slots. By itself it has the first N on its own ring, and in a
+  set it starts after the weights that are listed before it. How a checksum and a ring's name become a
+  usual slot is only tested.
+- A protected tester has just their old group, at every stage.
+- Staff have every trial that's above 0%, and none that's at 0%.
+- Everyone else has the trials that fill their seats. An existing tester's seat on a ring with a carry
+  is the one that's described above. Any other seat is the tester's usual slot.
+- Making one tester staff changes no other tester's groups, though it can get the plan refused.
 - At or below its carry, a trial goes to no existing or protected tester who lacks it today. At or
   above, each who has it today keeps it, unless they also have another carried trial of its set today.
-- Nobody is in two trials of one exclusive set, and no ID belongs to two testers.
-- Raising a trial's percentage takes it from nobody, and keeping it the same moves nobody, given the
-  same status, checksum and old group for the tester. That holds at a later stage, and in any edited
-  plan that's accepted, leaves the trial on the same ring with the same first slot, and leaves alone
-  the ring's carries and who has those trials today, which goes by their `old_percent`. These edits
-  keep the ring and the first slot: changing any percentage, adding or editing other sets, adding
-  trials at the end of its set, and putting a lone trial first in a new set of its own name. This
-  doesn't cover the move from the old module to the first stage.
-- The old groups and the checksums are Go's answers for these testers' IDs, and for each trial's name
-  and `old_percent`.
+- At no stage is anyone in two trials of one exclusive set, and no ID belongs to two testers.
+- From one stage to another, raising a trial's percentage takes it from nobody, and keeping it the
+  same moves nobody. This doesn't cover the move from the old module to the first stage.
+- Raising or keeping a percentage is just as safe in an edit, even an unchecked one, that leaves alone
+  the trial's ring, its first slot, the carries on that ring and every `old_percent`.
+- A trial keeps its ring and its first slot when an edit changes the stages' percentages, adds or
+  edits other sets, adds trials at the end of its set, or takes it from no set to the first place in a
+  new set of its own name. But a trial that joins its ring with a carry can still move its testers.
 
 **Which plans are accepted**
-- A plan that has been read is accepted unless it has a mistake, two exclusive trials would share a
-  slot, a protected tester has two exclusive trials today, someone is staff and two exclusive trials
-  are above 0% at one stage, or it's checked as an edit and fails. A mistake is a repeated name, a
-  wrong number of percentages, a trial that's unknown or listed twice under `exclusive`, a set named
-  after a trial that isn't in it, a carry with an `old_percent` of 0 or above its trial's weight, or
-  carries in one set that add up to more than 99.
-- Trials that stay within their weights never share a slot.
+- A plan that has been read is accepted just when it has none of these:
+  - A *mistake*: a repeated name, a wrong number of percentages, a trial that's unknown or listed
+    twice under `exclusive`, a set named after a trial that isn't in it, a carry with an `old_percent`
+    of 0 or above its trial's weight, or carries in one set that add up to more than 99.
+  - An *overlap*: two exclusive trials would share a slot.
+  - A *conflict*: a protected tester has two exclusive trials today, or someone is staff and two
+    exclusive trials are above 0% at one stage.
+  - A failed check, if it's checked as an edit.
+- A plan in which no trial goes above its weight has no overlap.
 - The mistake or the overlap that's named is one that the plan really has. That the overlap is the
   first one is only tested.
 - A refusal over conflicts lists every protected or staff tester's, and only real ones. A staff
   tester's has the first stage at which both trials are above 0%. Their order, and that none is listed
   twice, are only tested.
 - No report is printed or saved until the plan has been accepted. The exit code is 1 just when it's
-  refused.
+  refused for an overlap, a conflict or a failed check. That a mistake in the plan or the testers
+  exits with 2, and a failed write with 3, is only tested.
 
 **Checked edits**
 - If an edit is accepted, then at that stage nobody loses a trial whose percentage didn't fall, and
   nobody gains one that both plans list unless its percentage rose. A protected tester loses none.
-  That's for the same list of testers, and it takes two things about Go that are only tested: it
-  gives the same answer to the same question, and it gives nobody a trial at 0%.
-- The check names each trial that's dropped, given another `old_percent` or reshuffled, and no other.
-  It names each once, for the first of those, in the order of the plan in use.
+  This assumes that Go gives nobody a trial at 0%, which is only tested.
+- The check names each trial that breaks one of the three rules under "Checking an edit", and no
+  other. It names each once, for the first rule that it breaks, in the order of the plan in use.
 - The check never refuses an edit to the stages' percentages alone, though an overlap or a staff
   tester's conflict still can.
 - With `--in-use`, no report is printed or saved until the check has accepted the edit at the stage
@@ -233,18 +239,19 @@ module answers, unless they say otherwise. They stop short of the text of a repo
 **What the reports are made from**
 - The usual slots, with the exceptions applied, give exactly the members, and no exception is
   needless. A new tester has none, and on a ring without a carry only protected testers and staff do.
-  Staff are never excluded.
-- A tester is found to join or leave a trial just when they do. After the first stage, they only
-  leave one whose percentage was lowered.
+  Staff only ever get an `include`.
+- A tester is found to join or leave a trial just when their membership differs from the same plan's
+  previous stage, or at the first stage from their old group. After the first stage, they only leave a
+  trial whose percentage was lowered.
 - The counts of old members, members, joins, leaves, exceptions, seated testers and testers who change
   groups are exact. Each stage's members are the last one's, plus those who joined, less those who
   left.
 
 ## What's only tested
-Reading the two files, the Go module and the Go code that calls it, the even spread of testers over
-usual slots, how near a group comes to its planned size, the headcount and the percentages in
-`compare`, turning the results into rows and messages, and that `--out` is saved all or nothing and
-never over an input.
+Reading the files and handing what's in them to the proved code, the Go module and the Go code that
+calls it, the even spread of testers over usual slots, how near a group comes to its planned size, the
+headcount and the percentages in `compare`, turning the results into rows and messages, and that
+`--out` is saved all or nothing and never over an input.
 
 test/model.py compares all four commands with a separate model on 1,200 random plans: every row and
 its order, every figure, and every line of a refusal. It also checks 2,000 random edits, and who gains
