@@ -51,3 +51,47 @@ The tickets have already accepted these, and README.md or NOTES.md warns of each
   5,000 protected testers, and the exit code is 0.
 - **The first stage isn't a raise.** From an old 20% to 50% without a carry, 1,521 of 5,000 existing
   testers lose dark-mode. That is reported.
+
+## 2027-01-07, a second look at the same code (ed2a5cb)
+**No bug found.** This review kept to what the one above didn't try.
+
+### What was tried
+- All 512 combinations of the nine faults that NOTES.md puts in order. Each run with a fault stopped
+  at the first, with its exit code, and changed no file. Also empty, misplaced and repeated options.
+- The Go side killed, paused or missing, the command run through a link, and its standard streams
+  closed. A saved report was always the old one or the whole new one. If the Go side is killed during
+  a call, the exit code is 101, and if it's missing, 2.
+- Inputs, reports and a refusal of 50,000 conflicts through pipes that stall for 75 s. No line was
+  lost. `--out` naming a pipe, a folder, a dangling link, a private file and oddly named files.
+- Nine kinds of ID, such as UUIDs, addresses and Chinese names, with ten trials at 20%. In the eight
+  lists of 100,000, each trial reached 19.4% to 20.7%, and any two shared 3.6% to 4.4%.
+- README.md's way to choose a carry, repeated until `carry` and `seated` agree, on 80 sets of one to
+  three trials. It always settled, and up to their carries the groups were within 0.8 points of plan.
+- Unknown and repeated fields inside a set, escaped names, JSON a million levels deep, and control
+  characters in the tables. A stage named `(old)` is accepted, and has the old module's label there.
+- Size, by `compare` on 1,000 testers: a checked plan of 20,000 trials takes 13 s, and 100 trials over
+  3,650 stages take 20 s. A list of long IDs needs about four times its size in memory. One of 2.2 GB
+  worked, and one of 4.4 GB was killed when it had reached 16 GB.
+
+### More gaps for the owner to decide
+Each was seen, and exits with 0 and no warning. The 5,000 testers are those above, all `existing`.
+
+7. **A wrong `--at` passes a harmful edit.** README.md's edit to weights of 50 is refused `--at pilot`,
+   and accepted `--at final`, where sidebar is at 0%. If testers are really at the pilot, all 515 of
+   its members among 5,000 lose it. The last of a repeated option wins, so `--at pilot --at final`
+   looks as if it checks both, and passes too. So does a second `--in-use` that names the edited plan.
+8. **A large carry can flood the other trials in its set,** which is 6 in reverse. In a set named
+   layout, give tabs a weight and a carry of 90, an old 10% and 0%, and then a new sidebar a weight of
+   10. Sidebar's 10% pilot reaches 45.0% of 5,000. `compare` shows that, but README.md only warns that
+   the other groups can come out smaller.
+9. **Deleting a past stage makes `changes` list moves that won't happen.** Delete the example's pilot,
+   and check the edit `--at wide`. That stage is now compared with the old module, so it has 5,108
+   `leaves` rows for 5,000 testers, where it had none. That's the cost of the way round 1.
+10. **A list can lose a protected tester unseen.** Take dark-mode at an old 20% and a stage of 0%, so
+    that a protected ann needs an `include`. Under the header `id,status,note`, the lines
+    `bob,existing,"` and `ann,protected,"` have ditto marks for notes. By CSV's rules they're one row,
+    so ann's exception is gone. So it is if the list is cut off at the line before hers, even in a
+    checked edit. Only the headcount in `compare` gives a hint.
+11. **A checked edit can drop a set before its trials start.** Put new trials tabs and sidebar at
+    `[0, 50]` in a set named layout, with weights of 50. An edit that leaves out `exclusive` passes at
+    the first stage, and 1,238 of 5,000 have both at the second. The ticket compares just one stage.
