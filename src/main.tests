@@ -559,6 +559,46 @@ test "the plan in use isn't overwritten" with scenarios {
   })
 }
 
+// Sidebar runs only in the pilot, and has the weight that tabs leaves.
+fn write_weighted(file: Str, tabs_weight: Int) {
+  write_plan(
+    file,
+    ["pilot", "final"],
+    [("tabs", 0, [10, 100]), ("sidebar", 0, [10, 0])],
+    [("layout", [("tabs", tabs_weight), ("sidebar", 100 - tabs_weight)])],
+  )
+}
+
+test "a plan can't be checked against its own file, but can against a copy" with scenarios {
+  command = each("compare", "changes", "members", "exceptions")
+  with_tool(() => {
+    write_weighted("plan", 50)
+    write_file("saved", "the last plan's")
+    for options in ["--in-use plan", "--in-use ./plan", "--in-use plan --out saved"] {
+      expect run_command("{command} plan testers {options} --at pilot")
+        == failed(2, "--in-use names the plan itself: edit a copy")
+    }
+
+    expect read_file("saved") == "the last plan's"
+
+    write_weighted("live", 50)
+    expect run_checked(command)
+      == CommandResult { stdout: run_command("{command} plan testers").stdout }
+  })
+}
+
+test "naming the plan itself ranks as a fault in the plan in use" with scenarios {
+  with_tool(() => {
+    command = "members plan testers --in-use plan --at unknown --out testers"
+    expect run_command(command) == failed(2, "--in-use names the plan itself: edit a copy")
+
+    write_file("testers", "id,status\ndev,protected\n")
+    expect run_command(command) == refused([
+      "dev is protected, and has both tabs and sidebar today, which the plan makes exclusive",
+    ])
+  })
+}
+
 fn with_ten_testers(scene: fn()) {
   with_tool(() => {
     write_file(

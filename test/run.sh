@@ -42,6 +42,16 @@ ln -s live live-link
 expect_exit 2 "$PROGRAM" exceptions plan testers --in-use live --at pilot --out live-link
 expect_text err '--out names one of the inputs'
 
+# A plan isn't checked against itself under another name.
+ln -s plan plan-link
+ln -s . here
+for name in "$PWD/plan" plan-link hard-link here/plan /dev/stdin; do
+  expect_exit 2 "$PROGRAM" members plan testers --in-use "$name" --at pilot < plan
+  expect_text err '--in-use names the plan itself: edit a copy'
+  expect_exit 2 "$PROGRAM" members "$name" testers --in-use plan --at pilot < plan
+  expect_text err '--in-use names the plan itself: edit a copy'
+done
+
 # The plan in use may come from a pipe.
 cat plan | expect_exit 0 "$PROGRAM" exceptions plan testers --in-use /dev/stdin --at pilot
 diff expected out
