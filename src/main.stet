@@ -108,6 +108,15 @@ fn write_report(files: Files, report: fn(Rollout, fn([u8]) fails io.Error) fails
     }
   }
 
+  // **No edit passes by being checked against its own file.**
+  claim before io.save_or_print(_, _) {
+    if files.in_use is some(file) {
+      any io.is_same_file(first, second) returned false {
+        identical(first, file.path()) and identical(second, files.plan.path())
+      }
+    }
+  }
+
   rollout = read_rollout(files)
   check_edit(files, rollout.plan)
   {
