@@ -33,6 +33,7 @@ away. To accept these plans, the owner could choose one of these:
     another carried trial of its set today.
 12. No staff tester has a trial that's at 0%.
 13. Making one tester staff changes no other tester's groups.
+14. No edit passes by being checked against its own file.
 
 ## Other rules
 - The move from the old module to the first stage isn't a raise, even if the percentage goes up. It
@@ -64,6 +65,7 @@ away. To accept these plans, the owner could choose one of these:
   conflicts, the plan in use, a stage that it lacks, a stage that the edited plan lacks, the check of
   the edit, and `--out` naming an input. So a plan with an overlap or a conflict exits with 1 even if
   the plan in use can't be read.
+- `--in-use` naming the plan itself is a fault in the plan in use.
 - An overlap in the plan in use is a mistake at any of its stages, and not just the one compared.
 - An unknown field in the plan is a mistake, and an extra column in the testers is ignored. A field
   or a column that's repeated is a mistake.

@@ -175,6 +175,12 @@ the two plans. A plan with an overlap, or a protected or staff tester's conflict
 alone. The exit code is 2 for one option without the other, a stage that either plan lacks, a plan in
 use that can't be read or has a mistake or an overlap, and `--out` naming the plan in use.
 
+It's also 2 if `--in-use` names the same file as the plan, by any path or link, since an edit that's
+made in place leaves nothing to compare it with. A separate file with the same text passes, so make
+the copy before the edit.
+
+    betagroups: --in-use names the plan itself: edit a copy
+
 ## What's proved
 All of these rules have the same limits:
 - They're about the plan and the testers once they've been read, and stop short of the text of a
@@ -235,6 +241,8 @@ All of these rules have the same limits:
 - With `--in-use`, no report is printed or saved until the check has accepted the edit at the stage
   that `--at` names. Once the edited plan has passed by itself, a fault in the plan in use, or a stage
   that either plan lacks, exits with 2.
+- With `--in-use`, no report is printed or saved unless the library's `io.is_same_file` has said that
+  it and the plan aren't one file. That this sees through paths and links is only tested.
 
 **What the reports are made from**
 - The usual slots, with the exceptions applied, give exactly the members, and no exception is

@@ -77,15 +77,23 @@ fn read_rollout(files: Files) -> Rollout {
   }
 }
 
-// The plan in use isn't up for approval, so an overlap in it is a mistake and not a refusal.
-fn read_plan_in_use(file: cli.File) -> Plan {
+fn read_plan_in_use(file: cli.File, edited: cli.File) -> Plan {
+  is_itself = io.is_same_file(file.path(), edited.path()) catch error {
+    fail Failure.bad_input("{error.unquoted()}")
+  }
+
+  if is_itself {
+    fail Failure.bad_input("--in-use names the plan itself: edit a copy")
+  }
+
+  // The plan in use isn't up for approval, so an overlap in it is a mistake and not a refusal.
   read_plan(file) catch :refused(reasons) { fail Failure.bad_input("{file}: {reasons.join("; ")}") }
 }
 
 fn check_edit(files: Files, edited: Plan) {
   file = files.in_use else return
   stage = files.stage else panic("--in-use comes with --at")
-  in_use = read_plan_in_use(file)
+  in_use = read_plan_in_use(file, files.plan)
   edits.check(in_use, edited, stage) catch e {
     fail match e {
       edits.MissingStage(:in_use) => Failure.bad_input("{file}: no stage is named {stage}")
@@ -102,7 +110,7 @@ fn write_report(files: Files, report: fn(Rollout, fn([u8]) fails io.Error) fails
     if files.in_use is some(file) {
       any edits.check(in_use, edited, stage) returned _ {
         files.stage == stage
-          and (any read_plan_in_use(source) returned plan { source == file and plan == in_use })
+          and (any read_plan_in_use(source, _) returned plan { source == file and plan == in_use })
           and any rollouts.apply returned applied { applied.plan == edited }
       }
     }

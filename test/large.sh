@@ -46,8 +46,9 @@ test -z "$(grep -E ',(tabs|sidebar),' members | cut -d, -f1,3 | LC_ALL=C sort | 
 # Dark-mode's carry is near the share that has it today, and that of tabs is far below.
 sed -e 's/\[20, 50, 90\]/[20, 60, 90], "carry": 60/' -e 's/\[10, 60, 100\]/&, "carry": 10/' \
   plan > carried
+cp carried live
 for command in compare changes members exceptions; do
-  "$PROGRAM" "$command" carried testers --in-use carried --at wide --out "$command"
+  "$PROGRAM" "$command" carried testers --in-use live --at wide --out "$command"
 done
 test "$(total 5)" -eq "$(grep -c ,tester- members)"
 test "$(total 8)" -eq "$(grep -c ,tester- exceptions)"
@@ -62,8 +63,9 @@ test "$(awk 'NF == 8 && $1 == "dark-mode" && ($3 - $4) ^ 2 < 1' compare | wc -l)
 # One tester in ten is staff, and the exclusive trials take turns.
 sed 's/7,existing$/7,staff/' testers > with-staff
 sed -e 's/10, 60, 100/10, 0, 100/' -e 's/5, 40, 0/0, 40, 0/' carried > turns
+cp turns live
 for command in compare changes members exceptions; do
-  "$PROGRAM" "$command" turns with-staff --in-use turns --at wide --out "$command"
+  "$PROGRAM" "$command" turns with-staff --in-use live --at wide --out "$command"
 done
 test "$(head -n 1 compare)" = 'testers: 0 new, 899000 existing, 1000 protected, 100000 staff'
 test "$(total 5)" -eq "$(grep -c ,tester- members)"
