@@ -300,6 +300,51 @@ test "a file that could hide a tester's protection is turned down" with scenario
   })
 }
 
+// The old module gave dark-mode to ann, so she needs an exception if she's protected.
+fn with_dark_mode_retired(scene: fn()) {
+  with_tool(() => {
+    for file in ["plan", "live"] { write_plan(file, ["pilot"], [("dark-mode", 20, [0])]) }
+    scene()
+  })
+}
+
+test "a line break in any cell is a mistake, on the line where its row starts" with scenarios {
+  (source, line) = each(
+    ("id,status,note\ncy,existing,key account\nbob,existing,\"\nann,protected,\"\n", 3),
+    ("id,status,note\r\n\r\nann,protected,\"two\r\nlines\"\r\n", 3),
+    ("id,status,\nann,protected,\"a\rb\"\n", 2),
+    ("id,status\n\"a\nb\",protected\n", 2),
+    ("id,status\nann,\"protected\n\"\n", 2),
+    ("id,status,\"\nann,protected,\"\n", 1),
+    ("\u{feff}\n\nid,status,\"a\rb\"\n", 3),
+    // In these, the ditto mark leaves the next line's quotes misplaced.
+    ("id,status,note\nbob,existing,\"\nann,protected,\"key, old\"\n", 2),
+    ("id,status,\"\nann,protected,\"key, old\"\n", 1),
+  )
+  with_dark_mode_retired(() => {
+    write_file("testers", source)
+    expect run_command("exceptions plan testers")
+      == failed(2, "testers: line {line}: a cell has a line break")
+  })
+}
+
+test "a note may have quotes, commas and spaces, and an ID may have a space inside" with scenarios {
+  with_dark_mode_retired(() => {
+    lines: List<Text> = [
+      "id,status,note",
+      `bob,existing,"13"" laptop, old"`,
+      `ann,protected,""""`,
+      "jo ann,protected, key account ",
+    ]
+    write_file("testers", lines.join("\r\n") + "\r\n")
+    expect run_checked("exceptions") == printed([
+      "stage,trial,tester,exception",
+      "pilot,dark-mode,ann,include",
+      "pilot,dark-mode,jo ann,include",
+    ])
+  })
+}
+
 test "a byte-order mark or a blank line hides no conflict" with scenarios {
   with_tool(() => {
     write_file("testers", "\u{feff}id,status\n\ndev,protected")
