@@ -18,3 +18,50 @@ test "each tester has an ID of their own" {
   expect parse("id,status\n,new\n") fails Mistake.blank_id(2)
   expect parse("id,status\nann,new\nann,protected\n") fails Mistake.repeated_id(3, "ann")
 }
+
+// What someone might type in a column of notes. Only some of these are a whole cell on one line.
+table Note     | typed: Str | is_sound: Bool {
+  empty        | ""         | true
+  quoted       | `"a, b"`   | true
+  quoted_ditto | `""""`     | true
+  ditto        | `"`        | false
+  inches       | `13"`      | false
+  two_lines    | "\"a\nb\"" | false
+  quoted_cr    | "\"a\rb\"" | false
+  bare_cr      | "a\rb"     | false
+}
+
+type Outcome = accepted(List<Tester>) | faulty(line: Int)
+
+fn outcome_of(text: Str) -> Outcome {
+  Outcome.accepted(parse(text)) catch e {
+    match e {
+      csv.ParseError(error) => :faulty(error.line)
+      csv.RecordError(error) => :faulty(error.line)
+      Mistake(mistake) => {
+        line = mistake.message().trim_prefix("line ").cut(':').0.to_int()
+        :faulty(line else panic("the message names no line"))
+      }
+    }
+  }
+}
+
+test "each line after the header is one tester, or else the first faulty row is named" {
+  notes = [each(Note.all), each(Note.all), each(Note.all)]
+  ending = each("\n", "\r\n", "\n\n")
+  is_note_first = each(false, true)
+  var text = ""
+  for row, cells in ["id,status", "bob,existing", "ann,protected"] {
+    note = notes[row].typed
+    text += if is_note_first { "{note},{cells}{ending}" } else { "{cells},{note}{ending}" }
+  }
+
+  if notes.find_where(note => not note.is_sound) is some(row) {
+    expect outcome_of(text) == :faulty(1 + row * ending.count("\n"))
+  } else {
+    expect outcome_of(text) == :accepted([
+      Tester { id: "bob", status: :existing },
+      Tester { id: "ann", status: :protected },
+    ])
+  }
+}
