@@ -34,6 +34,7 @@ away. To accept these plans, the owner could choose one of these:
 12. No staff tester has a trial that's at 0%.
 13. Making one tester staff changes no other tester's groups.
 14. No edit passes by being checked against its own file.
+15. In an accepted list, every line after the header that isn't empty is exactly one tester.
 
 ## Other rules
 - The move from the old module to the first stage isn't a raise, even if the percentage goes up. It
@@ -69,6 +70,8 @@ away. To accept these plans, the owner could choose one of these:
 - An overlap in the plan in use is a mistake at any of its stages, and not just the one compared.
 - An unknown field in the plan is a mistake, and an extra column in the testers is ignored. A field
   or a column that's repeated is a mistake.
+- A CR outside quotes with no LF after it, or a quote that's never closed, has a message of its own,
+  and not that of a line break in a cell. A list that isn't UTF-8 is a mistake ahead of any row's.
 - IDs and names are compared byte for byte, and can't be blank or repeated. IDs with the same
   checksum, such as Aa and BB, always share their usual slots.
 - A new tester has no old group, so each trial that they get at the first stage counts as joining. The

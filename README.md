@@ -35,6 +35,13 @@ report, and says why:
 `protected` (an existing tester who must keep just the trials that they have today), `new` or
 `staff` (who see trials from the start, below).
 
+Each line after the header is one tester, unless it's empty. So a line break (LF or CR) inside any
+cell is a mistake, even in the header or a column that's ignored. That catches ditto marks in a column
+of notes, which CSV reads as quotes around the lines between them. The first faulty row is the one
+that's named, by the line where it starts, for any one of its faults.
+
+    betagroups: testers.csv: line 2: a cell has a line break
+
 **Protect testers before the first stage.** A protected tester's group is all that the old module
 gave them, and nothing else. So protecting someone partway through puts them back in that group, and
 takes away any trial that only the slots gave them. No report shows that as a change, and the check

@@ -354,18 +354,20 @@ test "a byte-order mark or a blank line hides no conflict" with scenarios {
   })
 }
 
-test "an ID with a line break is quoted in a report, and escaped in a refusal" with scenarios {
+test "odd IDs and names are quoted in a report, and escaped in a refusal" with scenarios {
   with_tool(() => {
-    write_file("testers", "id,status\n\"a\nb\",protected\n")
+    write_file("testers", "id,status\n\"a,\u{b}b\",protected\n")
     write_file(
       "plan",
-      `{"stages": ["s"], "trials": [{"name": "x", "old_percent": 100, "percents": [0]}]}`,
+      `{"stages": ["s"], "trials": [{"name": "x\ny", "old_percent": 100, "percents": [0]}]}`,
     )
-    expect run_command("members plan testers") == printed(["stage,trial,tester", "s,x,\"a\nb\""])
+    expect run_command("members plan testers")
+      == printed(["stage,trial,tester", "s,\"x\ny\",\"a,\u{b}b\""])
 
-    write_file("plan", plan_json.replace(`"old_percent": 10`, `"old_percent": 100`))
+    plan = plan_json.replace(`"old_percent": 10`, `"old_percent": 100`)
+    write_file("plan", plan.replace("tabs", `x\ny`))
     expect run_command("members plan testers") == refused([
-      `a\x0ab is protected, and has both tabs and sidebar today, which the plan makes exclusive`,
+      `a,\x0bb is protected, and has both x\x0ay and sidebar today, which the plan makes exclusive`,
     ])
   })
 }

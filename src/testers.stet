@@ -11,15 +11,35 @@ Tester is csv.Csv
 
 pub type Mistake =
   | missing_column(name: Text)
+  | line_break(line: Int)
   | blank_id(line: Int)
   | repeated_id(line: Int, id: Text)
 
 pub fn Mistake.message(self) -> Text {
   match self {
     :missing_column(name) => "the first line has no column named {name}"
+    :line_break(line) => "line {line}: a cell has a line break"
     :blank_id(line) => "line {line}: the ID is blank"
     :repeated_id(line, id) => "line {line}: {id} is listed twice"
   }
+}
+
+const line_breaks = ascii_set("\n\r")
+
+// Like `Reader.next`, but a row has to stay on one line. Otherwise a stray quote could make the
+// next lines part of a cell, and hide the testers on them.
+fn next_row(edit reader: csv.Reader) -> Bool {
+  has_row = reader.next() catch error {
+    // Only a line break in a cell can put the error below the line where its row starts.
+    if error.line > reader.line { fail Mistake.line_break(reader.line) }
+    fail error
+  }
+
+  if has_row and reader.row.any(cell => cell.find_in(line_breaks) is not none) {
+    fail Mistake.line_break(reader.line)
+  }
+
+  has_row
 }
 
 // IDs are kept exactly as they're written, since the checksum counts every byte.
@@ -27,13 +47,17 @@ pub fn parse(text: Str) -> List<Tester> {
   // Otherwise one person could be both protected and not, or be in two exclusive trials.
   claim if succeeds { result.all_distinct(tester => tester.id) }
 
+  // A named reader starts past its header, so that's checked by a plain one.
+  var header = csv.reader(text, ',')
+  _ = next_row(edit header)
+
   var reader = csv.named_reader(text, ',')
   for column in csv.column_names<Tester>() {
     if not reader.names.has(column) { fail Mistake.missing_column(column) }
   }
 
   var testers = List<Tester>(), seen = Set<Text>()
-  while reader.next() {
+  while next_row(edit reader) {
     invariant every earlier in testers { seen.has(earlier.id) }
 
     tester = reader.decode<Tester>()
