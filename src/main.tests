@@ -328,6 +328,20 @@ test "a line break in any cell is a mistake, on the line where its row starts" w
   })
 }
 
+test "an ID that starts or ends with white space is a mistake" with scenarios {
+  space = each(" ", "\t", "\u{a0}", "\u{200b}", "\u{3000}", "\u{feff}")
+  (id, message) = each(
+    ("ann{space}", "the ID starts or ends with white space"),
+    ("{space}ann", "the ID starts or ends with white space"),
+    ("\"é{space}\"", "the ID starts or ends with white space"),
+    ("{space}{space}", "the ID is blank"),
+  )
+  with_dark_mode_retired(() => {
+    write_file("testers", "id,status\nbob,existing\n{id},protected\n")
+    expect run_command("exceptions plan testers") == failed(2, "testers: line 3: {message}")
+  })
+}
+
 test "a note may have quotes, commas and spaces, and an ID may have a space inside" with scenarios {
   with_dark_mode_retired(() => {
     lines: List<Text> = [

@@ -65,3 +65,18 @@ test "each line after the header is one tester, or else the first faulty row is 
     ])
   }
 }
+
+const faulty_rows: List<Text> = [
+  "bob ,new",
+  " ,new",
+  "ann,new",
+  "\"a\nb\",new",
+  "bob,old",
+  "bob",
+  "b\"ob,new",
+  "\"bob,new",
+]
+
+test "of two faulty rows, the first is named" {
+  expect outcome_of("id,status\nann,new\n{each(faulty_rows)}\n{each(faulty_rows)}\n") == :faulty(3)
+}
