@@ -42,10 +42,21 @@ fn next_row(edit reader: csv.Reader) -> Bool {
   has_row
 }
 
+// White space is any character that makes an ID blank.
+spec fn has_bare_ends(id: [u8]) -> Bool {
+  chars = utf8_chars(id)
+  chars.size > 0 and not is_blank_char(chars[0]) and not is_blank_char(chars[chars.size - 1])
+}
+
 // IDs are kept exactly as they're written, since the checksum counts every byte.
 pub fn parse(text: Str) -> List<Tester> {
   // Otherwise one person could be both protected and not, or be in two exclusive trials.
   claim if succeeds { result.all_distinct(tester => tester.id) }
+
+  // Otherwise a tester's protection could go to an ID that only looks like theirs.
+  claim if succeeds {
+    every tester in result { has_bare_ends(tester.id) }
+  }
 
   // A named reader starts past its header, so that's checked by a plain one.
   var header = csv.reader(text, ',')
