@@ -34,7 +34,8 @@ away. To accept these plans, the owner could choose one of these:
 12. No staff tester has a trial that's at 0%.
 13. Making one tester staff changes no other tester's groups.
 14. No edit passes by being checked against its own file.
-15. In an accepted list, every line after the header that isn't empty is exactly one tester.
+15. In an accepted list, every line after the header that isn't empty is exactly one tester, whose ID
+    has no white space at either end.
 
 ## Other rules
 - The move from the old module to the first stage isn't a raise, even if the percentage goes up. It

@@ -42,6 +42,12 @@ that's named, by the line where it starts, for any one of its faults.
 
     betagroups: testers.csv: line 2: a cell has a line break
 
+An ID isn't trimmed, and one that starts or ends with white space is a mistake. That's any character
+that makes an ID blank, such as a tab, a no-break space or a zero-width space. Spaces inside an ID are
+fine.
+
+    betagroups: testers.csv: line 2: the ID starts or ends with white space
+
 **Protect testers before the first stage.** A protected tester's group is all that the old module
 gave them, and nothing else. So protecting someone partway through puts them back in that group, and
 takes away any trial that only the slots gave them. No report shows that as a change, and the check

@@ -13,6 +13,7 @@ pub type Mistake =
   | missing_column(name: Text)
   | line_break(line: Int)
   | blank_id(line: Int)
+  | padded_id(line: Int)
   | repeated_id(line: Int, id: Text)
 
 pub fn Mistake.message(self) -> Text {
@@ -20,6 +21,7 @@ pub fn Mistake.message(self) -> Text {
     :missing_column(name) => "the first line has no column named {name}"
     :line_break(line) => "line {line}: a cell has a line break"
     :blank_id(line) => "line {line}: the ID is blank"
+    :padded_id(line) => "line {line}: the ID starts or ends with white space"
     :repeated_id(line, id) => "line {line}: {id} is listed twice"
   }
 }
@@ -48,6 +50,22 @@ spec fn has_bare_ends(id: [u8]) -> Bool {
   chars.size > 0 and not is_blank_char(chars[0]) and not is_blank_char(chars[chars.size - 1])
 }
 
+// This goes by `is_blank`, since `Char.is_space` and `unicode.trim` miss the zero-width spaces.
+fn is_padded(id: Str) -> Bool {
+  claim result == not has_bare_ends(id)
+
+  var all_but_last = id
+  _ = all_but_last.next_back()
+  (first, last) = (id.first_chars(1), id[all_but_last.size..])
+  proof utf8_chars_cut(id, first.size)
+  proof utf8_chars_cut(id, all_but_last.size)
+  proof utf8_chars_size(id)
+  proof utf8_chars_size(first)
+  prove first == id.bytes[..first.size]
+  prove if id.size > 0 { utf8_chars(last).size == 1 }
+  first.is_blank() or last.is_blank()
+}
+
 // IDs are kept exactly as they're written, since the checksum counts every byte.
 pub fn parse(text: Str) -> List<Tester> {
   // Otherwise one person could be both protected and not, or be in two exclusive trials.
@@ -73,6 +91,7 @@ pub fn parse(text: Str) -> List<Tester> {
 
     tester = reader.decode<Tester>()
     if tester.id.is_blank() { fail Mistake.blank_id(reader.line) }
+    if is_padded(tester.id) { fail Mistake.padded_id(reader.line) }
     if seen.has(tester.id) { fail Mistake.repeated_id(reader.line, tester.id) }
     seen.add(tester.id)
     testers.push(tester)

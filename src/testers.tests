@@ -1,6 +1,6 @@
 test "columns are found by name, and others are ignored" {
-  expect parse("status,team,id\r\nprotected,a,ann\r\nnew,b,\"bob, jr \"\r\n")
-    == [Tester { id: "ann", status: :protected }, Tester { id: "bob, jr ", status: :new }]
+  expect parse("status,team,id\r\nprotected,a,ann\r\nnew,b,\"bob, jr\"\r\n")
+    == [Tester { id: "ann", status: :protected }, Tester { id: "bob, jr", status: :new }]
   expect parse("id,status\n") == []
 }
 
@@ -79,4 +79,9 @@ const faulty_rows: List<Text> = [
 
 test "of two faulty rows, the first is named" {
   expect outcome_of("id,status\nann,new\n{each(faulty_rows)}\n{each(faulty_rows)}\n") == :faulty(3)
+}
+
+test "an ID that's accepted is kept as it's written" {
+  id = each("é", "jo ann", "a\t\u{a0}\u{200b}b", "\u{200e}ann\u{ad}", "😀à")
+  expect parse("id,status\n{id},new\n") == [Tester { id, status: :new }]
 }

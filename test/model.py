@@ -392,9 +392,9 @@ def odd_plan(rng):
 
 
 def odd_testers(rng):
-    """May be empty, or lack a status. An ID may have spaces around it."""
+    """May be empty, or lack a status. Some IDs differ only in the spaces inside them."""
     statuses = rng.sample(["new", "existing", "protected"], rng.randint(1, 3))
-    ids = ODD_NAMES + [" Aa", "Aa ", "polygenelubricants"] + [f"t{n}" for n in range(200)]
+    ids = ODD_NAMES + ["A a", "A  a", "polygenelubricants"] + [f"t{n}" for n in range(200)]
     ids = rng.sample(ids, rng.choice([0, 1, 16, len(ids)]))
     return {tester: rng.choice(statuses) for tester in ids}
 
