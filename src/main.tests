@@ -660,6 +660,45 @@ test "naming the plan itself ranks as a fault in the plan in use" with scenarios
   })
 }
 
+fn is_repeat_of(option: Str, outcome: CommandResult) -> Bool {
+  outcome.exit_code == 2
+    and outcome.stdout == ""
+    and outcome.stderr.contains("{option} was given twice")
+}
+
+test "a second --at or --in-use doesn't get a refused edit through" with scenarios {
+  with_tool(() => {
+    for (file, weight) in [("live", 60), ("plan", 50), ("copy", 50)] {
+      write_weighted(file, weight)
+    }
+
+    command = "members plan testers --in-use live --at pilot"
+    expect run_command(command) == refused(["at the stage pilot, the edit reshuffles sidebar"])
+    expect is_repeat_of("--at", run_command("{command} --at final"))
+    expect is_repeat_of("--in-use", run_command("{command} --in-use copy"))
+  })
+}
+
+test "an option can't be given twice, in any spelling, even with one value" with scenarios {
+  command = each("compare", "changes", "members", "exceptions")
+  (option, value, others) = each(
+    ("--at", "pilot", "--in-use live --out saved"),
+    ("--in-use", "live", "--at pilot --out saved"),
+    ("--out", "saved", "--in-use live --at pilot"),
+  )
+  var spellings: List<Text> = ["{option} {value}", "{option}={value}"]
+  if option == "--out" { spellings += ["-o {value}", "-o{value}"] }
+  with_plan_in_use(() => {
+    for first in spellings {
+      for second in spellings {
+        expect is_repeat_of(option, run_command("{command} {first} plan testers {others} {second}"))
+      }
+    }
+
+    expect read_file("saved") is none
+  })
+}
+
 fn with_ten_testers(scene: fn()) {
   with_tool(() => {
     write_file(
