@@ -33,7 +33,7 @@ away. To accept these plans, the owner could choose one of these:
     another carried trial of its set today.
 12. No staff tester has a trial that's at 0%.
 13. Making one tester staff changes no other tester's groups.
-14. No edit passes by being checked against its own file.
+14. No edit passes by being checked against its own file, and no option is silently dropped.
 15. In an accepted list, every line after the header that isn't empty is exactly one tester, whose ID
     has no white space at either end.
 

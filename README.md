@@ -30,6 +30,8 @@ report, and says why:
     betagroups: dev is protected, and has both tabs and sidebar today, which the plan makes exclusive
     betagroups: the plan is refused
 
+Giving `--at`, `--in-use` or `--out` twice is a mistake, in any spelling and even with the same value.
+
 ## The inputs
 **The testers** are a CSV file with the columns `id` and `status`. A status is `existing`,
 `protected` (an existing tester who must keep just the trials that they have today), `new` or

@@ -170,7 +170,7 @@ fn main() -> u8 {
       or (Plan.new failed plans.Overlap(_) and read_plan_in_use never failed))
   claim if read_plan_in_use failed _ or edits.check failed edits.MissingStage(_) { result == 2 }
 
-  options = cli.read<Options>("betagroups") catch e { return cli.report(e) }
+  options = cli.read<Options>("betagroups", reject_repeats: true) catch e { return cli.report(e) }
   run(options) catch failure {
     return match failure {
       :refused(reasons) => report_refusal(reasons)
