@@ -130,6 +130,22 @@ have dark-mode today:
 In a set, a carry also seats testers for the other trials, even while its own is at 0%. So one that's
 below its `seated` leaves fewer testers for them, and their groups come out smaller than planned.
 
+**A carry that's above its `seated` can flood the other trials in its set,** since every existing
+tester who has no carried trial today is squeezed into the slots that are left. In a set named layout,
+give tabs a weight and a carry of 90, an old 10% and a pilot of 0%. Follow it with a new sidebar, with a
+weight of 10. Sidebar's 10% pilot then reaches 2,248 of those 5,000 testers.
+
+To spot either, run `compare` before the first stage. Look for a `carry` that's far from its `seated`,
+and check each `actual` against `planned` for every trial in that set, even those with no carry:
+
+    trial    stage  planned  actual  members  joined  left  exceptions
+    sidebar  pilot      10%   45.0%     2248    2248     0        2279
+
+    trial  carry  seated
+    tabs     90%   55.0%
+
+Then move the carry toward its `seated`. With a carry of 55, this pilot reaches 10.0%.
+
 **Settle carries before the first stage.** Adding, changing or removing one later reshuffles every
 trial on its ring that's at 1% to 99%, and a checked edit is refused for it.
 

@@ -93,3 +93,25 @@ for carry in 20 60 80; do
   tr -d , < "$(dirname "$0")/../README.md" > readme
   expect_text readme "$row"
 done
+
+# So does its example of a carry that floods another trial.
+cat > plan <<'END'
+{
+  "stages": ["pilot"],
+  "trials": [
+    {"name": "tabs", "old_percent": 10, "percents": [0], "carry": 90},
+    {"name": "sidebar", "old_percent": 0, "percents": [10]}
+  ],
+  "exclusive": [
+    {"name": "layout", "trials": [{"name": "tabs", "weight": 90}, {"name": "sidebar", "weight": 10}]}
+  ]
+}
+END
+expect_exit 0 "$PROGRAM" compare plan testers
+flooded=$(grep '^sidebar  pilot .* 2248 ' out)
+expect_text readme "$flooded"
+expect_text readme "$(tail -n 1 out)"
+sed 's/"carry": 90/"carry": 55/' plan > mended
+expect_exit 0 "$PROGRAM" compare mended testers
+share=$(awk '$1 == "sidebar" && $2 == "pilot" { print $4 }' out)
+expect_text readme "With a carry of 55 this pilot reaches $share."
