@@ -1,16 +1,7 @@
 # Notes
 
 ## Open questions
-**What should staff get when two exclusive trials are both above 0%?** They're meant to have every
-trial that's above 0%, but rule 2 forbids having both. For now, if anyone is staff, a plan with such a
-stage is refused with the conflict named. That includes example/plan.json.
-
-Giving them one of the two would break rules 1 and 7. Staff have tabs while only tabs is on, and
-sidebar while only sidebar is, so whichever is chosen when both are on, turning it on takes the other
-away. To accept these plans, the owner could choose one of these:
-- Exempt staff from rule 2, if the features can really run together.
-- Seat staff in slot 0 of every ring. That keeps every rule below, and gives them each trial that's in
-  no set and the first of each set, but not the set's others, even while the first is at 0%.
+None.
 
 ## Rules that must always hold
 1. Raising a trial's percentage never takes it away from a tester, whether a later stage raises it,
@@ -61,6 +52,7 @@ away. To accept these plans, the owner could choose one of these:
 - Two exclusive trials are a conflict for a protected tester who has both, even if one is at 0%.
 - A staff tester has every trial that's above 0%. So two exclusive trials are a conflict for each of
   them if both are above 0% at any one stage, even one that's past. The first such stage is named.
+  Staff aren't exempt from exclusive sets, and aren't seated in slot 0.
 - A refusal names the first overlap of slots, by trials and then by stage, and nothing else. If
   there's none, it names every protected or staff tester's conflict, by trials and then by tester.
 - A run with several faults stops at the first of these: the options, the plan, the testers, their

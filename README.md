@@ -161,7 +161,7 @@ their usual slot misses a trial, and `seated` leaves them out. If anyone is staf
 `compare` ends with their count.
 
 **Staff can't have two exclusive trials either.** So if anyone is staff, a plan is refused if any
-stage has two trials of one set above 0%, as the example's plan does:
+stage, even one that's past, has two trials of one set above 0%, as the example's plan does:
 
     betagroups: dev is staff, and would have both tabs and sidebar at the stage pilot, which the plan makes exclusive
     betagroups: the plan is refused

@@ -1134,6 +1134,36 @@ test "with staff, a plan is refused if two exclusive trials are on at once" with
   })
 }
 
+test "with staff, a plan is refused even over a stage that's past" with scenarios {
+  with_tool(() => {
+    for file in ["plan", "live"] { write_weighted(file, 60) }
+    write_file("testers", "id,status\ndev,staff\nbob,existing\n")
+    expect run_checked("members", "final") == refused([
+      "dev is staff, and would have both tabs and sidebar at the stage pilot, which the plan makes "
+        + "exclusive",
+    ])
+  })
+}
+
+test "staff get a set's second trial, which slot 0 wouldn't give them" with scenarios {
+  with_tool(() => {
+    write_plan(
+      "plan",
+      ["pilot", "final"],
+      [("tabs", 0, [10, 0]), ("sidebar", 0, [0, 40])],
+      [("layout", [("tabs", 60), ("sidebar", 40)])],
+    )
+    write_file("testers", "id,status\ndev,staff\nann,existing\nbob,existing\ncy,new\n")
+    expect run_command("members plan testers") == printed([
+      "stage,trial,tester",
+      "pilot,tabs,dev",
+      "pilot,tabs,bob",
+      "final,sidebar,dev",
+      "final,sidebar,cy",
+    ])
+  })
+}
+
 test "staff and protected testers' conflicts are named together, in order" with scenarios {
   with_tool(() => {
     write_file("testers", "id,status\ndev,protected\nbob,staff\neli,existing\njo,protected\n")
