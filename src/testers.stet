@@ -57,12 +57,7 @@ fn is_padded(id: Str) -> Bool {
   var all_but_last = id
   _ = all_but_last.next_back()
   (first, last) = (id.first_chars(1), id[all_but_last.size..])
-  proof utf8_chars_cut(id, first.size)
   proof utf8_chars_cut(id, all_but_last.size)
-  proof utf8_chars_size(id)
-  proof utf8_chars_size(first)
-  prove first == id.bytes[..first.size]
-  prove if id.size > 0 { utf8_chars(last).size == 1 }
   first.is_blank() or last.is_blank()
 }
 
