@@ -50,6 +50,9 @@ fine.
 
     betagroups: testers.csv: line 2: the ID starts or ends with white space
 
+**That the list is complete is taken on trust.** If it's cut off between two lines or leaves someone
+out, they get no exception and no warning, even if they're protected and the edit is checked.
+
 **Protect testers before the first stage.** A protected tester's group is all that the old module
 gave them, and nothing else. So protecting someone partway through puts them back in that group, and
 takes away any trial that only the slots gave them. No report shows that as a change, and the check
@@ -212,6 +215,14 @@ the copy before the edit.
 
     betagroups: --in-use names the plan itself: edit a copy
 
+The check has these limits, and warns of none:
+- **The stage in `--at` is taken on trust.** The edit to weights of 50, above, passes with `--at final`.
+  If testers are really at the pilot, it takes sidebar from them.
+- **The edited plan alone says what's exclusive.** So a checked edit can drop a set whose trials
+  haven't started, and testers can then have them together at a later stage.
+- **Once the first stage is deleted, `changes` compares the next with the old module,** and not with
+  the stage that was deleted. So it can list moves that won't happen, and `compare` counts them.
+
 ## What's proved
 All of these rules have the same limits:
 - They're about the plan and the testers once they've been read, and stop short of the text of a
@@ -234,6 +245,7 @@ All of these rules have the same limits:
 - At or below its carry, a trial goes to no existing or protected tester who lacks it today. At or
   above, each who has it today keeps it, unless they also have another carried trial of its set today.
 - At no stage is anyone in two trials of one exclusive set, and no ID belongs to two testers.
+- No ID in an accepted list is blank, or starts or ends with white space.
 - From one stage to another, raising a trial's percentage takes it from nobody, and keeping it the
   same moves nobody. This doesn't cover the move from the old module to the first stage.
 - Raising or keeping a percentage is just as safe in an edit, even an unchecked one, that leaves alone
@@ -290,7 +302,8 @@ All of these rules have the same limits:
 Reading the files and handing what's in them to the proved code, the Go module and the Go code that
 calls it, the even spread of testers over usual slots, how near a group comes to its planned size, the
 headcount and the percentages in `compare`, turning the results into rows and messages, and that
-`--out` is saved all or nothing and never over an input.
+`--out` is saved all or nothing and never over an input. Also that each line of a list is one tester,
+that its first faulty row is the one named, and that a repeated option is a mistake.
 
 test/model.py compares all four commands with a separate model on 1,200 random plans: every row and
 its order, every figure, and every line of a refusal. It also checks 2,000 random edits, and who gains

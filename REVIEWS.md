@@ -1,4 +1,7 @@
 # Reviews
+Each review describes the code of its day. Since the second, the owner has chosen to keep the refusal
+in gap 1. These are now mistakes: the plan checked against itself in 4, the stray space in 5, the
+repeated option in 7 and the ditto marks in 10. README.md warns of 8. The other gaps stay.
 
 ## 2027-01-07, after staff were added (0ede705)
 **No bug found.**
