@@ -3,30 +3,12 @@ import tasks
 import server/scenarios {
   CommandResult, check_all_or_nothing, read_file, run_command, start_command, write_file,
 }
+import ./end_to_end/sample_testers {
+  eight_testers, five_testers, ten_testers, ten_testers_with_staff,
+}
 import ./places { ExclusiveSet, Name, Share }
 import ./seats { Carry }
 import ./slots { Percent }
-
-// The answers in these tests were worked out from this table, which was made in Python. A star
-// marks a trial that the old module gave the tester.
-//
-//           slot on the ring of       old trials
-//           dark-mode  layout    dark-mode  tabs  sidebar
-//   ann        60        39          *               *
-//   bob         3         3                  *
-//   cleo       40        78          *               *
-//   dev        70        14                  *       *
-//   eli        31        91                  *       *
-//   hana       31        63
-//   jo         22        78          *       *       *
-const testers_csv = """
-  id,status
-  ann,protected
-  bob,existing
-  cleo,existing
-  dev,existing
-  hana,new
-  """
 
 const plan_json = """
   \{
@@ -43,7 +25,7 @@ const plan_json = """
   """
 
 fn with_tool(scene: fn()) {
-  files: List<(Str, [u8])> = [("plan", plan_json.bytes), ("testers", testers_csv.bytes)]
+  files: List<(Str, [u8])> = [("plan", plan_json.bytes), ("testers", five_testers.bytes)]
   scenarios.run(main, autostart: false, files: files, scene)
 }
 
@@ -187,7 +169,7 @@ test "an input isn't overwritten, and output that can't be saved is reported" wi
         == failed(2, "--out names one of the inputs")
     }
 
-    expect read_file("plan") == plan_json and read_file("testers") == testers_csv
+    expect read_file("plan") == plan_json and read_file("testers") == five_testers
     expect run_command("exceptions plan testers --out nowhere/saved")
       == failed(3, "couldn't write the output: nowhere/saved: no such file or folder")
   })
@@ -425,10 +407,7 @@ fn write_rivals(file: Str, tabs: Int, sidebar: Int) {
 // Starts with both rivals at 30%, in the plan in use and in its copy for editing.
 fn with_plan_in_use(scene: fn()) {
   with_tool(() => {
-    write_file(
-      "testers",
-      testers_csv.replace("hana", "eli,existing\nfay,existing\ngus,existing\nhana"),
-    )
+    write_file("testers", eight_testers)
     write_rivals("live", 30, 30)
     write_rivals("plan", 30, 30)
     scene()
@@ -699,17 +678,6 @@ test "an option can't be given twice, in any spelling, even with one value" with
   })
 }
 
-fn with_ten_testers(scene: fn()) {
-  with_tool(() => {
-    write_file(
-      "testers",
-      testers_csv.replace("hana", "eli,existing\nfay,existing\ngus,existing\nhana")
-        + "\nivan,new\njo,existing",
-    )
-    scene()
-  })
-}
-
 // Dark-mode is below its carry, then at it, and then above it.
 fn write_carried_dark_mode() {
   write_plan("plan", ["pilot", "even", "wide"], [("dark-mode", 20, [24, 60, 72])], carries: [
@@ -718,7 +686,8 @@ fn write_carried_dark_mode() {
 }
 
 test "a carry gives today's testers the first places in a trial" with scenarios {
-  with_ten_testers(() => {
+  with_tool(() => {
+    write_file("testers", ten_testers)
     write_carried_dark_mode()
     expect run_command("members plan testers") == printed([
       "stage,trial,tester",
@@ -744,7 +713,8 @@ test "a carry gives today's testers the first places in a trial" with scenarios 
 }
 
 test "an existing tester has an exception where their seat and usual slot disagree" with scenarios {
-  with_ten_testers(() => {
+  with_tool(() => {
+    write_file("testers", ten_testers)
     write_carried_dark_mode()
     expect run_command("exceptions plan testers") == printed([
       "stage,trial,tester,exception",
@@ -762,7 +732,8 @@ test "an existing tester has an exception where their seat and usual slot disagr
 }
 
 test "a carry seats testers for its rivals too, even once its trial is at 0%" with scenarios {
-  with_ten_testers(() => {
+  with_tool(() => {
+    write_file("testers", ten_testers)
     write_plan(
       "plan",
       ["pilot", "wide", "final"],
@@ -804,7 +775,8 @@ test "a carry seats testers for its rivals too, even once its trial is at 0%" wi
 }
 
 test "compare ends with each carry, and the share that's seated in it" with scenarios {
-  with_ten_testers(() => {
+  with_tool(() => {
+    write_file("testers", ten_testers)
     write_plan(
       "plan",
       ["pilot", "final"],
@@ -861,7 +833,8 @@ test "a carry that doesn't suit its trial or its set is a mistake" with scenario
 }
 
 test "changing the carry of a rival at 0% reshuffles a trial" with scenarios {
-  with_ten_testers(() => {
+  with_tool(() => {
+    write_file("testers", ten_testers)
     for (file, tabs, carry) in [("live", 30, 30), ("plan", 40, 31)] {
       write_plan(
         file,
@@ -913,20 +886,9 @@ test "a carried trial may head a set of its name, and one at 0% may gain a carry
   })
 }
 
-// Dev and Gus are staff.
-fn with_staff(scene: fn()) {
-  with_ten_testers(() => {
-    people = read_file("testers") else panic("the testers were written")
-    write_file(
-      "testers",
-      people.replace("dev,existing", "dev,staff").replace("gus,existing", "gus,staff"),
-    )
-    scene()
-  })
-}
-
 test "the headcount ends with staff, if there are any" with scenarios {
-  with_staff(() => {
+  with_tool(() => {
+    write_file("testers", ten_testers_with_staff)
     write_carried_dark_mode()
     expect run_command("compare plan testers").stdout.lines()[0]
       == "testers: 2 new, 5 existing, 1 protected, 2 staff"
@@ -945,7 +907,8 @@ test "staff is written in lower case, like the other statuses" with scenarios {
 }
 
 test "with no staff, compare doesn't mention them" with scenarios {
-  with_ten_testers(() => {
+  with_tool(() => {
+    write_file("testers", ten_testers)
     write_plan("plan", ["pilot", "wide"], [("dark-mode", 20, [24, 60])], carries: [
       ("dark-mode", 60),
     ])
@@ -977,7 +940,8 @@ fn write_two_lone_trials() {
 }
 
 test "staff have every trial that's above 0%, and none that's at 0%" with scenarios {
-  with_staff(() => {
+  with_tool(() => {
+    write_file("testers", ten_testers_with_staff)
     write_two_lone_trials()
     expect run_command("members plan testers") == printed([
       "stage,trial,tester",
@@ -1005,7 +969,8 @@ test "staff have every trial that's above 0%, and none that's at 0%" with scenar
 }
 
 test "staff's first stage is compared with their old group" with scenarios {
-  with_staff(() => {
+  with_tool(() => {
+    write_file("testers", ten_testers_with_staff)
     write_two_lone_trials()
     expect run_command("changes plan testers") == printed([
       "stage,trial,tester,change",
@@ -1030,7 +995,8 @@ test "staff's first stage is compared with their old group" with scenarios {
 }
 
 test "staff have an exception wherever their usual slot misses a trial" with scenarios {
-  with_staff(() => {
+  with_tool(() => {
+    write_file("testers", ten_testers_with_staff)
     write_two_lone_trials()
     expect run_command("exceptions plan testers") == printed([
       "stage,trial,tester,exception",
@@ -1048,7 +1014,8 @@ test "staff have an exception wherever their usual slot misses a trial" with sce
 }
 
 test "compare counts staff as members, and leaves them out of seated" with scenarios {
-  with_staff(() => {
+  with_tool(() => {
+    write_file("testers", ten_testers_with_staff)
     write_plan("plan", ["pilot", "wide"], [("dark-mode", 20, [24, 60])], carries: [
       ("dark-mode", 60),
     ])
@@ -1088,7 +1055,8 @@ test "compare counts staff as members, and leaves them out of seated" with scena
 }
 
 test "a checked edit may turn one trial off for staff, and another on" with scenarios {
-  with_staff(() => {
+  with_tool(() => {
+    write_file("testers", ten_testers_with_staff)
     write_plan("live", ["pilot"], [("dark-mode", 20, [20]), ("cards", 0, [0])])
     write_plan("plan", ["pilot"], [("dark-mode", 20, [0]), ("cards", 0, [1])])
     expect run_checked("members") == printed([
@@ -1121,7 +1089,8 @@ test "staff have each of two exclusive trials that take turns" with scenarios {
 
 test "with staff, a plan is refused if two exclusive trials are on at once" with scenarios {
   command = each("compare", "changes", "members", "exceptions")
-  with_staff(() => {
+  with_tool(() => {
+    write_file("testers", ten_testers_with_staff)
     write_layout("live", [0, 0, 0], [1, 1, 40])
     write_layout("plan", [0, 1, 60], [1, 1, 40])
     refusal = refused(["dev", "gus"].map(id => {
@@ -1181,7 +1150,7 @@ test "a damaged input is read or refused, without a panic or a hang" (
   position: u16,
   new_byte: u8?,
 ) {
-  var input = copy each(plan_json, testers_csv).bytes
+  var input = copy each(plan_json, five_testers).bytes
   index = Int(position) % input.size
   if new_byte is some(byte) { input[index] = byte } else { input.truncate(index) }
   tasks.isolated(limits: tasks.Limits { cpu: :total(1s), memory: 1 << 28 }, () => {
