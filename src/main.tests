@@ -6,7 +6,9 @@ import server/scenarios {
 import ./end_to_end/sample_testers {
   eight_testers, five_testers, ten_testers, ten_testers_with_staff,
 }
-import ./places { ExclusiveSet, Name, Share }
+import ./places { ExclusiveSet, Weight }
+import ./plans { Draft, Stages, Trial }
+import ./sample_plans { set, trial }
 import ./seats { Carry }
 import ./slots { Percent }
 
@@ -27,6 +29,26 @@ const plan_json = """
 fn with_tool(scene: fn()) {
   files: List<(Str, [u8])> = [("plan", plan_json.bytes), ("testers", five_testers.bytes)]
   scenarios.run(main, autostart: false, files: files, scene)
+}
+
+fn write_plan(file: Str, stages: Stages, trials: List<Trial>, exclusive: List<ExclusiveSet> = []) {
+  write_file(file, json.encode(Draft { stages, trials, exclusive }))
+}
+
+// The set that makes tabs and sidebar exclusive, with these weights.
+fn layout(tabs: Weight, sidebar: Weight) -> ExclusiveSet {
+  set("layout", [("tabs", tabs), ("sidebar", sidebar)])
+}
+
+// Writes a plan of two new trials, tabs and sidebar, at these percentages.
+fn write_rivals(
+  file: Str,
+  stages: Stages,
+  tabs: List<Percent>,
+  sidebar: List<Percent>,
+  their_set: ExclusiveSet,
+) {
+  write_plan(file, stages, [trial("tabs", 0, tabs), trial("sidebar", 0, sidebar)], [their_set])
 }
 
 fn printed(lines: [Text]) -> CommandResult { CommandResult { stdout: lines.join("\n") + "\n" } }
@@ -100,10 +122,7 @@ test "a share that's halfway between two tenths is rounded up" with scenarios {
   with_tool(() => {
     rows = List.filled_by(2_000, n => "t{n},{if n < 3 { "protected" } else { "existing" }}\n")
     write_file("testers", "id,status\n" + rows.join(""))
-    write_file(
-      "plan",
-      `{"stages": ["s"], "trials": [{"name": "x", "old_percent": 100, "percents": [0]}]}`,
-    )
+    write_plan("plan", ["s"], [trial("x", 100, [0])])
     expect run_command("compare plan testers").stdout.lines()[4]
       == "x      s           0%    0.2%        3       0  1997           3"
   })
@@ -285,7 +304,7 @@ test "a file that could hide a tester's protection is turned down" with scenario
 // The old module gave dark-mode to ann, so she needs an exception if she's protected.
 fn with_dark_mode_retired(scene: fn()) {
   with_tool(() => {
-    for file in ["plan", "live"] { write_plan(file, ["pilot"], [("dark-mode", 20, [0])]) }
+    for file in ["plan", "live"] { write_plan(file, ["pilot"], [trial("dark-mode", 20, [0])]) }
     scene()
   })
 }
@@ -368,48 +387,12 @@ test "odd IDs and names are quoted in a report, and escaped in a refusal" with s
   })
 }
 
-// In these plans, a trial is its name, old_percent and percents, and a set is its name and weights.
-fn write_plan(
-  file: Str,
-  stages: [Str],
-  trials: [(Str, Int, List<Int>)],
-  sets: [(Str, List<(Str, Int)>)] = [],
-  carries: [(Str, Int)] = [],
-) {
-  draft = plans.Draft {
-    stages: stages.map(stage => Name(stage)),
-    trials: trials.map(((name, old_percent, percents)) => {
-      plans.Trial {
-        name,
-        old_percent,
-        percents: percents.map(percent => Percent(percent)),
-        carry: carries.first_where(pair => pair.0 == name).map(pair => Carry(pair.1)),
-      }
-    }),
-    exclusive: sets.map(((ring, weights)) => {
-      ExclusiveSet { name: ring, trials: weights.map(((name, weight)) => Share { name, weight }) }
-    }),
-  }
-
-  write_file(file, json.encode(draft))
-}
-
-// Makes tabs and sidebar exclusive, at these percentages and with weights to match.
-fn write_rivals(file: Str, tabs: Int, sidebar: Int) {
-  write_plan(
-    file,
-    ["pilot"],
-    [("tabs", 0, [tabs]), ("sidebar", 0, [sidebar])],
-    [("layout", [("tabs", tabs), ("sidebar", sidebar)])],
-  )
-}
-
 // Starts with both rivals at 30%, in the plan in use and in its copy for editing.
 fn with_plan_in_use(scene: fn()) {
   with_tool(() => {
     write_file("testers", eight_testers)
-    write_rivals("live", 30, 30)
-    write_rivals("plan", 30, 30)
+    write_rivals("live", ["pilot"], [30], [30], layout(30, 30))
+    write_rivals("plan", ["pilot"], [30], [30], layout(30, 30))
     scene()
   })
 }
@@ -421,7 +404,7 @@ fn run_checked(command: Str, stage: Str = "pilot") -> CommandResult {
 test "raising two rivals with weights to match is refused, if it's checked" with scenarios {
   command = each("compare", "changes", "members", "exceptions")
   with_plan_in_use(() => {
-    write_rivals("plan", 50, 40)
+    write_rivals("plan", ["pilot"], [50], [40], layout(50, 40))
     write_file("saved", "the last plan's")
     refusal = refused(["at the stage pilot, the edit reshuffles sidebar"])
     expect run_checked(command) == refusal
@@ -436,8 +419,8 @@ test "the same raise is accepted if each rival keeps its slots" with scenarios {
     write_plan(
       "plan",
       ["pilot"],
-      [("tabs", 0, [50]), ("sidebar", 0, [40]), ("spare", 0, [0])],
-      [("layout", [("spare", 30), ("sidebar", 50), ("tabs", 20)])],
+      [trial("tabs", 0, [50]), trial("sidebar", 0, [40]), trial("spare", 0, [0])],
+      [set("layout", [("spare", 30), ("sidebar", 50), ("tabs", 20)])],
     )
     expect run_checked("members") == printed([
       "stage,trial,tester",
@@ -458,12 +441,7 @@ test "the same raise is accepted if each rival keeps its slots" with scenarios {
 test "renaming a set reshuffles a lowered trial, even with no testers" with scenarios {
   with_plan_in_use(() => {
     write_file("testers", "id,status\n")
-    write_plan(
-      "plan",
-      ["pilot"],
-      [("tabs", 0, [29]), ("sidebar", 0, [0])],
-      [("look", [("tabs", 30), ("sidebar", 30)])],
-    )
+    write_rivals("plan", ["pilot"], [29], [0], set("look", [("tabs", 30), ("sidebar", 30)]))
     expect run_checked("compare") == refused(["at the stage pilot, the edit reshuffles tabs"])
   })
 }
@@ -474,18 +452,22 @@ test "an edit may drop past stages and unused trials, and move those at 0% or 10
       "live",
       ["pilot", "wide", "final"],
       [
-        ("tabs", 0, [10, 30, 30]),
-        ("sidebar", 0, [10, 0, 0]),
-        ("dark-mode", 20, [20, 100, 100]),
-        ("cards", 0, [0, 0, 50]),
+        trial("tabs", 0, [10, 30, 30]),
+        trial("sidebar", 0, [10, 0, 0]),
+        trial("dark-mode", 20, [20, 100, 100]),
+        trial("cards", 0, [0, 0, 50]),
       ],
-      [("layout", [("tabs", 30), ("sidebar", 30)])],
+      [layout(30, 30)],
     )
     write_plan(
       "plan",
       ["wide", "final"],
-      [("sidebar", 0, [20, 40]), ("tabs", 0, [30, 50]), ("dark-mode", 20, [60, 100])],
-      [("layout", [("tabs", 50), ("sidebar", 40)]), ("theme", [("dark-mode", 100)])],
+      [
+        trial("sidebar", 0, [20, 40]),
+        trial("tabs", 0, [30, 50]),
+        trial("dark-mode", 20, [60, 100]),
+      ],
+      [layout(50, 40), set("theme", [("dark-mode", 100)])],
     )
     expect run_checked("changes", "wide") == printed([
       "stage,trial,tester,change",
@@ -509,8 +491,8 @@ test "an edit may drop past stages and unused trials, and move those at 0% or 10
 
 test "an edit can't drop a trial that the old module gave out, even at 0%" with scenarios {
   with_plan_in_use(() => {
-    write_plan("live", ["pilot"], [("tabs", 0, [30]), ("sidebar", 10, [0])])
-    write_plan("plan", ["pilot"], [("tabs", 0, [30])])
+    write_plan("live", ["pilot"], [trial("tabs", 0, [30]), trial("sidebar", 10, [0])])
+    write_plan("plan", ["pilot"], [trial("tabs", 0, [30])])
     expect run_checked("exceptions")
       == refused(["the edit drops sidebar: list it at 0% to retire it"])
   })
@@ -518,8 +500,8 @@ test "an edit can't drop a trial that the old module gave out, even at 0%" with 
 
 test "an edit can't change an old_percent" with scenarios {
   with_plan_in_use(() => {
-    write_plan("live", ["pilot"], [("sidebar", 10, [30])])
-    write_plan("plan", ["pilot"], [("sidebar", 30, [50])])
+    write_plan("live", ["pilot"], [trial("sidebar", 10, [30])])
+    write_plan("plan", ["pilot"], [trial("sidebar", 30, [50])])
     expect run_checked("members")
       == refused(["the edit changes the old_percent of sidebar from 10 to 30"])
   })
@@ -538,8 +520,8 @@ test "a plan with an overlap or a conflict is refused as if it weren't checked" 
 
 test "a protected tester's conflict in the plan in use doesn't count" with scenarios {
   with_plan_in_use(() => {
-    trials: List<(Str, Int, List<Int>)> = [("tabs", 100, [0]), ("sidebar", 100, [0])]
-    write_plan("live", ["pilot"], trials, [("layout", [("tabs", 30), ("sidebar", 30)])])
+    trials: List<Trial> = [trial("tabs", 100, [0]), trial("sidebar", 100, [0])]
+    write_plan("live", ["pilot"], trials, [layout(30, 30)])
     write_plan("plan", ["pilot"], trials)
     expect run_command("members live testers").exit_code == 1
     expect run_checked("members")
@@ -556,12 +538,7 @@ test "a fault in the plan in use is a mistake, even if it's an overlap" with sce
     write_plan("live", ["pilot", "pilot"], [])
     expect run_checked("members") == failed(2, "live: two stages are named pilot")
 
-    write_plan(
-      "live",
-      ["pilot"],
-      [("tabs", 0, [31]), ("sidebar", 0, [30])],
-      [("layout", [("tabs", 30), ("sidebar", 30)])],
-    )
+    write_rivals("live", ["pilot"], [31], [30], layout(30, 30))
     expect run_checked("members") == failed(
       2,
       "live: at the stage pilot, tabs and sidebar are exclusive but would share slots: a trial can "
@@ -573,12 +550,7 @@ test "a fault in the plan in use is a mistake, even if it's an overlap" with sce
 test "a stage that either plan lacks is named with that plan's file" with scenarios {
   (longer, shorter) = each(("plan", "live"), ("live", "plan"))
   with_plan_in_use(() => {
-    write_plan(
-      longer,
-      ["pilot", "wide"],
-      [("tabs", 0, [30, 30]), ("sidebar", 0, [30, 60])],
-      [("layout", [("tabs", 30), ("sidebar", 30)])],
-    )
+    write_rivals(longer, ["pilot", "wide"], [30, 30], [30, 60], layout(30, 30))
     expect run_checked("members", "wide") == failed(2, "{shorter}: no stage is named wide")
   })
 }
@@ -599,20 +571,10 @@ test "the plan in use isn't overwritten" with scenarios {
   })
 }
 
-// Sidebar runs only in the pilot, and has the weight that tabs leaves.
-fn write_weighted(file: Str, tabs_weight: Int) {
-  write_plan(
-    file,
-    ["pilot", "final"],
-    [("tabs", 0, [10, 100]), ("sidebar", 0, [10, 0])],
-    [("layout", [("tabs", tabs_weight), ("sidebar", 100 - tabs_weight)])],
-  )
-}
-
 test "a plan can't be checked against its own file, but can against a copy" with scenarios {
   command = each("compare", "changes", "members", "exceptions")
   with_tool(() => {
-    write_weighted("plan", 50)
+    write_rivals("plan", ["pilot", "final"], [10, 100], [10, 0], layout(50, 50))
     write_file("saved", "the last plan's")
     for options in ["--in-use plan", "--in-use ./plan", "--in-use plan --out saved"] {
       expect run_command("{command} plan testers {options} --at pilot")
@@ -621,7 +583,7 @@ test "a plan can't be checked against its own file, but can against a copy" with
 
     expect read_file("saved") == "the last plan's"
 
-    write_weighted("live", 50)
+    write_rivals("live", ["pilot", "final"], [10, 100], [10, 0], layout(50, 50))
     expect run_checked(command)
       == CommandResult { stdout: run_command("{command} plan testers").stdout }
   })
@@ -648,7 +610,7 @@ fn is_repeat_of(option: Str, outcome: CommandResult) -> Bool {
 test "a second --at or --in-use doesn't get a refused edit through" with scenarios {
   with_tool(() => {
     for (file, weight) in [("live", 60), ("plan", 50), ("copy", 50)] {
-      write_weighted(file, weight)
+      write_rivals(file, ["pilot", "final"], [10, 100], [10, 0], layout(weight, 100 - weight))
     }
 
     command = "members plan testers --in-use live --at pilot"
@@ -680,9 +642,7 @@ test "an option can't be given twice, in any spelling, even with one value" with
 
 // Dark-mode is below its carry, then at it, and then above it.
 fn write_carried_dark_mode() {
-  write_plan("plan", ["pilot", "even", "wide"], [("dark-mode", 20, [24, 60, 72])], carries: [
-    ("dark-mode", 60),
-  ])
+  write_plan("plan", ["pilot", "even", "wide"], [trial("dark-mode", 20, [24, 60, 72], carry: 60)])
 }
 
 test "a carry gives today's testers the first places in a trial" with scenarios {
@@ -737,9 +697,8 @@ test "a carry seats testers for its rivals too, even once its trial is at 0%" wi
     write_plan(
       "plan",
       ["pilot", "wide", "final"],
-      [("tabs", 10, [10, 50, 80]), ("sidebar", 10, [20, 50, 0])],
-      [("layout", [("tabs", 50), ("sidebar", 50)])],
-      [("sidebar", 30)],
+      [trial("tabs", 10, [10, 50, 80]), trial("sidebar", 10, [20, 50, 0], carry: 30)],
+      [layout(50, 50)],
     )
     expect run_command("changes plan testers") == printed([
       "stage,trial,tester,change",
@@ -780,9 +739,12 @@ test "compare ends with each carry, and the share that's seated in it" with scen
     write_plan(
       "plan",
       ["pilot", "final"],
-      [("sidebar", 10, [40, 0]), ("dark-mode", 20, [20, 100]), ("tabs", 10, [40, 100])],
-      [("layout", [("tabs", 60), ("sidebar", 40)])],
-      [("sidebar", 40), ("tabs", 40)],
+      [
+        trial("sidebar", 10, [40, 0], carry: 40),
+        trial("dark-mode", 20, [20, 100]),
+        trial("tabs", 10, [40, 100], carry: 40),
+      ],
+      [layout(60, 40)],
     )
     expect run_command("compare plan testers") == printed([
       "testers: 2 new, 7 existing, 1 protected",
@@ -810,23 +772,17 @@ test "compare ends with each carry, and the share that's seated in it" with scen
 }
 
 test "a carry that doesn't suit its trial or its set is a mistake" with scenarios {
-  (old_percent, tabs_weight, carries, message): (Int, Int, List<(Str, Int)>, Str) = each(
-    (0, 60, [("tabs", 60)], "the trial tabs has a carry, but its old_percent is 0"),
-    (10, 50, [("sidebar", 41)], "the trial sidebar has a carry that's above its weight"),
-    (
-      10,
-      60,
-      [("tabs", 60), ("sidebar", 40)],
-      "the carries in the exclusive set layout add up to more than 99",
-    ),
+  (old_percent, tabs_weight, carries, message): (Percent, Weight, (Carry?, Carry?), Str) = each(
+    (0, 60, (60, none), "the trial tabs has a carry, but its old_percent is 0"),
+    (10, 50, (none, 41), "the trial sidebar has a carry that's above its weight"),
+    (10, 60, (60, 40), "the carries in the exclusive set layout add up to more than 99"),
   )
   with_tool(() => {
     write_plan(
       "plan",
       ["pilot"],
-      [("tabs", old_percent, [10]), ("sidebar", 10, [10])],
-      [("layout", [("tabs", tabs_weight), ("sidebar", 40)])],
-      carries,
+      [trial("tabs", old_percent, [10], carries.0), trial("sidebar", 10, [10], carries.1)],
+      [layout(tabs_weight, 40)],
     )
     expect run_command("members plan testers") == failed(2, "plan: {message}")
   })
@@ -839,9 +795,8 @@ test "changing the carry of a rival at 0% reshuffles a trial" with scenarios {
       write_plan(
         file,
         ["pilot"],
-        [("tabs", 10, [tabs]), ("sidebar", 10, [0])],
-        [("layout", [("tabs", 60), ("sidebar", 40)])],
-        [("sidebar", carry)],
+        [trial("tabs", 10, [tabs]), trial("sidebar", 10, [0], carry)],
+        [layout(60, 40)],
       )
     }
 
@@ -855,15 +810,17 @@ test "a carried trial may head a set of its name, and one at 0% may gain a carry
     write_plan(
       "live",
       ["pilot"],
-      [("dark-mode", 20, [20]), ("tabs", 10, [0]), ("sidebar", 10, [0])],
-      carries: [("dark-mode", 60)],
+      [trial("dark-mode", 20, [20], carry: 60), trial("tabs", 10, [0]), trial("sidebar", 10, [0])],
     )
     write_plan(
       "plan",
       ["pilot"],
-      [("dark-mode", 20, [50]), ("tabs", 10, [30]), ("sidebar", 10, [0])],
-      [("dark-mode", [("dark-mode", 60), ("sidebar", 40)])],
-      [("dark-mode", 60), ("tabs", 55)],
+      [
+        trial("dark-mode", 20, [50], carry: 60),
+        trial("tabs", 10, [30], carry: 55),
+        trial("sidebar", 10, [0]),
+      ],
+      [set("dark-mode", [("dark-mode", 60), ("sidebar", 40)])],
     )
     expect run_checked("compare") == printed([
       "testers: 2 new, 0 existing, 1 protected",
@@ -909,9 +866,7 @@ test "staff is written in lower case, like the other statuses" with scenarios {
 test "with no staff, compare doesn't mention them" with scenarios {
   with_tool(() => {
     write_file("testers", ten_testers)
-    write_plan("plan", ["pilot", "wide"], [("dark-mode", 20, [24, 60])], carries: [
-      ("dark-mode", 60),
-    ])
+    write_plan("plan", ["pilot", "wide"], [trial("dark-mode", 20, [24, 60], carry: 60)])
     expect run_command("compare plan testers") == printed([
       "testers: 2 new, 7 existing, 1 protected",
       "",
@@ -935,7 +890,7 @@ fn write_two_lone_trials() {
   write_plan(
     "plan",
     ["pilot", "wide", "final"],
-    [("dark-mode", 20, [1, 20, 0]), ("cards", 0, [0, 5, 50])],
+    [trial("dark-mode", 20, [1, 20, 0]), trial("cards", 0, [0, 5, 50])],
   )
 }
 
@@ -1016,9 +971,7 @@ test "staff have an exception wherever their usual slot misses a trial" with sce
 test "compare counts staff as members, and leaves them out of seated" with scenarios {
   with_tool(() => {
     write_file("testers", ten_testers_with_staff)
-    write_plan("plan", ["pilot", "wide"], [("dark-mode", 20, [24, 60])], carries: [
-      ("dark-mode", 60),
-    ])
+    write_plan("plan", ["pilot", "wide"], [trial("dark-mode", 20, [24, 60], carry: 60)])
     expect run_command("compare plan testers") == printed([
       "testers: 2 new, 5 existing, 1 protected, 2 staff",
       "",
@@ -1057,8 +1010,8 @@ test "compare counts staff as members, and leaves them out of seated" with scena
 test "a checked edit may turn one trial off for staff, and another on" with scenarios {
   with_tool(() => {
     write_file("testers", ten_testers_with_staff)
-    write_plan("live", ["pilot"], [("dark-mode", 20, [20]), ("cards", 0, [0])])
-    write_plan("plan", ["pilot"], [("dark-mode", 20, [0]), ("cards", 0, [1])])
+    write_plan("live", ["pilot"], [trial("dark-mode", 20, [20]), trial("cards", 0, [0])])
+    write_plan("plan", ["pilot"], [trial("dark-mode", 20, [0]), trial("cards", 0, [1])])
     expect run_checked("members") == printed([
       "stage,trial,tester",
       "pilot,dark-mode,ann",
@@ -1068,20 +1021,10 @@ test "a checked edit may turn one trial off for staff, and another on" with scen
   })
 }
 
-// Tabs and sidebar are exclusive, and are at these percentages.
-fn write_layout(file: Str, tabs: List<Int>, sidebar: List<Int>) {
-  write_plan(
-    file,
-    ["pilot", "wide", "final"],
-    [("tabs", 0, tabs), ("sidebar", 0, sidebar)],
-    [("layout", [("tabs", 60), ("sidebar", 40)])],
-  )
-}
-
 test "staff have each of two exclusive trials that take turns" with scenarios {
   with_tool(() => {
     write_file("testers", "id,status\ndev,staff\n")
-    write_layout("plan", [1, 0, 0], [0, 1, 0])
+    write_rivals("plan", ["pilot", "wide", "final"], [1, 0, 0], [0, 1, 0], layout(60, 40))
     expect run_command("members plan testers")
       == printed(["stage,trial,tester", "pilot,tabs,dev", "wide,sidebar,dev"])
   })
@@ -1091,8 +1034,8 @@ test "with staff, a plan is refused if two exclusive trials are on at once" with
   command = each("compare", "changes", "members", "exceptions")
   with_tool(() => {
     write_file("testers", ten_testers_with_staff)
-    write_layout("live", [0, 0, 0], [1, 1, 40])
-    write_layout("plan", [0, 1, 60], [1, 1, 40])
+    write_rivals("live", ["pilot", "wide", "final"], [0, 0, 0], [1, 1, 40], layout(60, 40))
+    write_rivals("plan", ["pilot", "wide", "final"], [0, 1, 60], [1, 1, 40], layout(60, 40))
     refusal = refused(["dev", "gus"].map(id => {
       "{id} is staff, and would have both tabs and sidebar at the stage wide, which the plan "
         + "makes exclusive"
@@ -1105,7 +1048,10 @@ test "with staff, a plan is refused if two exclusive trials are on at once" with
 
 test "with staff, a plan is refused even over a stage that's past" with scenarios {
   with_tool(() => {
-    for file in ["plan", "live"] { write_weighted(file, 60) }
+    for file in ["plan", "live"] {
+      write_rivals(file, ["pilot", "final"], [10, 100], [10, 0], layout(60, 40))
+    }
+
     write_file("testers", "id,status\ndev,staff\nbob,existing\n")
     expect run_checked("members", "final") == refused([
       "dev is staff, and would have both tabs and sidebar at the stage pilot, which the plan makes "
@@ -1116,12 +1062,7 @@ test "with staff, a plan is refused even over a stage that's past" with scenario
 
 test "staff get a set's second trial, which slot 0 wouldn't give them" with scenarios {
   with_tool(() => {
-    write_plan(
-      "plan",
-      ["pilot", "final"],
-      [("tabs", 0, [10, 0]), ("sidebar", 0, [0, 40])],
-      [("layout", [("tabs", 60), ("sidebar", 40)])],
-    )
+    write_rivals("plan", ["pilot", "final"], [10, 0], [0, 40], layout(60, 40))
     write_file("testers", "id,status\ndev,staff\nann,existing\nbob,existing\ncy,new\n")
     expect run_command("members plan testers") == printed([
       "stage,trial,tester",
