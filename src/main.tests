@@ -26,9 +26,20 @@ const plan_json = """
   }
   """
 
+// Starts with plan_json in the file plan, and five_testers in the file testers.
 fn with_tool(scene: fn()) {
   files: List<(Str, [u8])> = [("plan", plan_json.bytes), ("testers", five_testers.bytes)]
   scenarios.run(main, autostart: false, files: files, scene)
+}
+
+// Starts with eight_testers, and both rivals at 30% in the files live and plan.
+fn with_plan_in_use(scene: fn()) {
+  with_tool(() => {
+    write_file("testers", eight_testers)
+    write_rivals("live", ["pilot"], [30], [30], layout(30, 30))
+    write_rivals("plan", ["pilot"], [30], [30], layout(30, 30))
+    scene()
+  })
 }
 
 fn write_plan(file: Str, stages: Stages, trials: List<Trial>, exclusive: List<ExclusiveSet> = []) {
@@ -51,6 +62,11 @@ fn write_rivals(
   write_plan(file, stages, [trial("tabs", 0, tabs), trial("sidebar", 0, sidebar)], [their_set])
 }
 
+// Runs the command on the file plan, as an edit of the file live.
+fn run_checked(command: Str, stage: Str = "pilot") -> CommandResult {
+  run_command("{command} plan testers --in-use live --at {stage}")
+}
+
 fn printed(lines: [Text]) -> CommandResult { CommandResult { stdout: lines.join("\n") + "\n" } }
 
 fn failed(exit_code: u8, message: Str) -> CommandResult {
@@ -60,6 +76,21 @@ fn failed(exit_code: u8, message: Str) -> CommandResult {
 fn refused(reasons: [Text]) -> CommandResult {
   stderr = reasons.map(reason => "betagroups: {reason}\n").join("")
   CommandResult { exit_code: 1, stderr: stderr + "betagroups: the plan is refused\n" }
+}
+
+// The reasons for which a plan with tabs and sidebar in one set can be refused.
+fn overlap_at(stage: Str) -> Text {
+  "at the stage {stage}, tabs and sidebar are exclusive but would share slots: a trial can only "
+    + "outgrow its weight into unclaimed slots, or those of trials that are at 0%"
+}
+
+fn protected_conflict(id: Str) -> Text {
+  "{id} is protected, and has both tabs and sidebar today, which the plan makes exclusive"
+}
+
+fn staff_conflict(id: Str, stage: Str) -> Text {
+  "{id} is staff, and would have both tabs and sidebar at the stage {stage}, which the plan makes "
+    + "exclusive"
 }
 
 test "members lists each trial's testers at each stage" with scenarios {
@@ -197,10 +228,7 @@ test "an input isn't overwritten, and output that can't be saved is reported" wi
 test "a plan whose exclusive trials would meet is refused" with scenarios {
   with_tool(() => {
     write_file("plan", plan_json.replace("[10, 40]", "[10, 61]"))
-    expect run_command("members plan testers") == refused([
-      "at the stage wide, tabs and sidebar are exclusive but would share slots: a trial can only "
-        + "outgrow its weight into unclaimed slots, or those of trials that are at 0%",
-    ])
+    expect run_command("members plan testers") == refused([overlap_at("wide")])
   })
 }
 
@@ -212,20 +240,15 @@ test "a refusal doesn't rule out unclaimed slots, which a trial can grow into" w
     expect run_command("members plan testers").exit_code == 0
 
     write_file("plan", plan.replace("[10, 30]", "[10, 41]"))
-    expect run_command("members plan testers") == refused([
-      "at the stage wide, tabs and sidebar are exclusive but would share slots: a trial can only "
-        + "outgrow its weight into unclaimed slots, or those of trials that are at 0%",
-    ])
+    expect run_command("members plan testers") == refused([overlap_at("wide")])
   })
 }
 
 test "a plan that a protected tester can't keep is refused, with each conflict" with scenarios {
   with_tool(() => {
     write_file("testers", "id,status\nann,protected\ndev,protected\neli,existing\njo,protected\n")
-    expect run_command("members plan testers") == refused([
-      "dev is protected, and has both tabs and sidebar today, which the plan makes exclusive",
-      "jo is protected, and has both tabs and sidebar today, which the plan makes exclusive",
-    ])
+    expect run_command("members plan testers")
+      == refused([protected_conflict("dev"), protected_conflict("jo")])
   })
 }
 
@@ -233,10 +256,7 @@ test "an overlap is named ahead of a protected tester's conflict" with scenarios
   with_tool(() => {
     write_file("plan", plan_json.replace("[10, 40]", "[61, 61]"))
     write_file("testers", "id,status\ndev,protected\n")
-    expect run_command("members plan testers") == refused([
-      "at the stage pilot, tabs and sidebar are exclusive but would share slots: a trial can only "
-        + "outgrow its weight into unclaimed slots, or those of trials that are at 0%",
-    ])
+    expect run_command("members plan testers") == refused([overlap_at("pilot")])
   })
 }
 
@@ -363,9 +383,7 @@ test "a note may have quotes, commas and spaces, and an ID may have a space insi
 test "a byte-order mark or a blank line hides no conflict" with scenarios {
   with_tool(() => {
     write_file("testers", "\u{feff}id,status\n\ndev,protected")
-    expect run_command("members plan testers") == refused([
-      "dev is protected, and has both tabs and sidebar today, which the plan makes exclusive",
-    ])
+    expect run_command("members plan testers") == refused([protected_conflict("dev")])
   })
 }
 
@@ -385,20 +403,6 @@ test "odd IDs and names are quoted in a report, and escaped in a refusal" with s
       `a,\x0bb is protected, and has both x\x0ay and sidebar today, which the plan makes exclusive`,
     ])
   })
-}
-
-// Starts with both rivals at 30%, in the plan in use and in its copy for editing.
-fn with_plan_in_use(scene: fn()) {
-  with_tool(() => {
-    write_file("testers", eight_testers)
-    write_rivals("live", ["pilot"], [30], [30], layout(30, 30))
-    write_rivals("plan", ["pilot"], [30], [30], layout(30, 30))
-    scene()
-  })
-}
-
-fn run_checked(command: Str, stage: Str = "pilot") -> CommandResult {
-  run_command("{command} plan testers --in-use live --at {stage}")
 }
 
 test "raising two rivals with weights to match is refused, if it's checked" with scenarios {
@@ -539,11 +543,7 @@ test "a fault in the plan in use is a mistake, even if it's an overlap" with sce
     expect run_checked("members") == failed(2, "live: two stages are named pilot")
 
     write_rivals("live", ["pilot"], [31], [30], layout(30, 30))
-    expect run_checked("members") == failed(
-      2,
-      "live: at the stage pilot, tabs and sidebar are exclusive but would share slots: a trial can "
-        + "only outgrow its weight into unclaimed slots, or those of trials that are at 0%",
-    )
+    expect run_checked("members") == failed(2, "live: {overlap_at("pilot")}")
   })
 }
 
@@ -595,9 +595,7 @@ test "naming the plan itself ranks as a fault in the plan in use" with scenarios
     expect run_command(command) == failed(2, "--in-use names the plan itself: edit a copy")
 
     write_file("testers", "id,status\ndev,protected\n")
-    expect run_command(command) == refused([
-      "dev is protected, and has both tabs and sidebar today, which the plan makes exclusive",
-    ])
+    expect run_command(command) == refused([protected_conflict("dev")])
   })
 }
 
@@ -1036,11 +1034,7 @@ test "with staff, a plan is refused if two exclusive trials are on at once" with
     write_file("testers", ten_testers_with_staff)
     write_rivals("live", ["pilot", "wide", "final"], [0, 0, 0], [1, 1, 40], layout(60, 40))
     write_rivals("plan", ["pilot", "wide", "final"], [0, 1, 60], [1, 1, 40], layout(60, 40))
-    refusal = refused(["dev", "gus"].map(id => {
-      "{id} is staff, and would have both tabs and sidebar at the stage wide, which the plan "
-        + "makes exclusive"
-    }))
-
+    refusal = refused([staff_conflict("dev", "wide"), staff_conflict("gus", "wide")])
     expect run_command("{command} plan testers") == refusal
     expect run_checked(command) == refusal
   })
@@ -1053,10 +1047,7 @@ test "with staff, a plan is refused even over a stage that's past" with scenario
     }
 
     write_file("testers", "id,status\ndev,staff\nbob,existing\n")
-    expect run_checked("members", "final") == refused([
-      "dev is staff, and would have both tabs and sidebar at the stage pilot, which the plan makes "
-        + "exclusive",
-    ])
+    expect run_checked("members", "final") == refused([staff_conflict("dev", "pilot")])
   })
 }
 
@@ -1078,10 +1069,9 @@ test "staff and protected testers' conflicts are named together, in order" with 
   with_tool(() => {
     write_file("testers", "id,status\ndev,protected\nbob,staff\neli,existing\njo,protected\n")
     expect run_command("members plan testers") == refused([
-      "dev is protected, and has both tabs and sidebar today, which the plan makes exclusive",
-      "bob is staff, and would have both tabs and sidebar at the stage pilot, which the plan makes "
-        + "exclusive",
-      "jo is protected, and has both tabs and sidebar today, which the plan makes exclusive",
+      protected_conflict("dev"),
+      staff_conflict("bob", "pilot"),
+      protected_conflict("jo"),
     ])
   })
 }
