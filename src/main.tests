@@ -12,7 +12,7 @@ import ./sample_plans { set, trial }
 import ./seats { Carry }
 import ./slots { Percent }
 
-const plan_json = """
+pub const plan_json = """
   \{
     "stages": ["pilot", "wide"],
     "trials": [
@@ -27,13 +27,13 @@ const plan_json = """
   """
 
 // Starts with plan_json in the file plan, and five_testers in the file testers.
-fn with_tool(scene: fn()) {
+pub fn with_tool(scene: fn()) {
   files: List<(Str, [u8])> = [("plan", plan_json.bytes), ("testers", five_testers.bytes)]
   scenarios.run(main, autostart: false, files: files, scene)
 }
 
 // Starts with eight_testers, and both rivals at 30% in the files live and plan.
-fn with_plan_in_use(scene: fn()) {
+pub fn with_plan_in_use(scene: fn()) {
   with_tool(() => {
     write_file("testers", eight_testers)
     write_rivals("live", ["pilot"], [30], [30], layout(30, 30))
@@ -42,17 +42,22 @@ fn with_plan_in_use(scene: fn()) {
   })
 }
 
-fn write_plan(file: Str, stages: Stages, trials: List<Trial>, exclusive: List<ExclusiveSet> = []) {
+pub fn write_plan(
+  file: Str,
+  stages: Stages,
+  trials: List<Trial>,
+  exclusive: List<ExclusiveSet> = [],
+) {
   write_file(file, json.encode(Draft { stages, trials, exclusive }))
 }
 
 // The set that makes tabs and sidebar exclusive, with these weights.
-fn layout(tabs: Weight, sidebar: Weight) -> ExclusiveSet {
+pub fn layout(tabs: Weight, sidebar: Weight) -> ExclusiveSet {
   set("layout", [("tabs", tabs), ("sidebar", sidebar)])
 }
 
 // Writes a plan of two new trials, tabs and sidebar, at these percentages.
-fn write_rivals(
+pub fn write_rivals(
   file: Str,
   stages: Stages,
   tabs: List<Percent>,
@@ -63,118 +68,34 @@ fn write_rivals(
 }
 
 // Runs the command on the file plan, as an edit of the file live.
-fn run_checked(command: Str, stage: Str = "pilot") -> CommandResult {
+pub fn run_checked(command: Str, stage: Str = "pilot") -> CommandResult {
   run_command("{command} plan testers --in-use live --at {stage}")
 }
 
-fn printed(lines: [Text]) -> CommandResult { CommandResult { stdout: lines.join("\n") + "\n" } }
+pub fn printed(lines: [Text]) -> CommandResult { CommandResult { stdout: lines.join("\n") + "\n" } }
 
-fn failed(exit_code: u8, message: Str) -> CommandResult {
+pub fn failed(exit_code: u8, message: Str) -> CommandResult {
   CommandResult { exit_code, stderr: "betagroups: {message}\n" }
 }
 
-fn refused(reasons: [Text]) -> CommandResult {
+pub fn refused(reasons: [Text]) -> CommandResult {
   stderr = reasons.map(reason => "betagroups: {reason}\n").join("")
   CommandResult { exit_code: 1, stderr: stderr + "betagroups: the plan is refused\n" }
 }
 
 // The reasons for which a plan with tabs and sidebar in one set can be refused.
-fn overlap_at(stage: Str) -> Text {
+pub fn overlap_at(stage: Str) -> Text {
   "at the stage {stage}, tabs and sidebar are exclusive but would share slots: a trial can only "
     + "outgrow its weight into unclaimed slots, or those of trials that are at 0%"
 }
 
-fn protected_conflict(id: Str) -> Text {
+pub fn protected_conflict(id: Str) -> Text {
   "{id} is protected, and has both tabs and sidebar today, which the plan makes exclusive"
 }
 
-fn staff_conflict(id: Str, stage: Str) -> Text {
+pub fn staff_conflict(id: Str, stage: Str) -> Text {
   "{id} is staff, and would have both tabs and sidebar at the stage {stage}, which the plan makes "
     + "exclusive"
-}
-
-test "members lists each trial's testers at each stage" with scenarios {
-  with_tool(() => {
-    expect run_command("members plan testers") == printed([
-      "stage,trial,tester",
-      "pilot,dark-mode,ann",
-      "pilot,dark-mode,bob",
-      "pilot,tabs,bob",
-      "pilot,sidebar,ann",
-      "pilot,sidebar,hana",
-      "wide,dark-mode,ann",
-      "wide,dark-mode,bob",
-      "wide,dark-mode,cleo",
-      "wide,dark-mode,hana",
-      "wide,tabs,bob",
-      "wide,tabs,dev",
-      "wide,sidebar,ann",
-      "wide,sidebar,cleo",
-      "wide,sidebar,hana",
-    ])
-  })
-}
-
-test "compare shows each group's size from the old module on" with scenarios {
-  with_tool(() => {
-    expect run_command("compare plan testers") == printed([
-      "testers: 1 new, 3 existing, 1 protected",
-      "",
-      "trial      stage  planned  actual  members  joined  left  exceptions",
-      "dark-mode  (old)      20%   50.0%        2",
-      "dark-mode  pilot      20%   40.0%        2       1     1           1",
-      "dark-mode  wide       50%   80.0%        4       2     0           1",
-      "tabs       (old)      10%   50.0%        2",
-      "tabs       pilot      10%   20.0%        1       0     1           0",
-      "tabs       wide       40%   40.0%        2       1     0           1",
-      "sidebar    (old)      10%   75.0%        3",
-      "sidebar    pilot      10%   40.0%        2       1     2           1",
-      "sidebar    wide       30%   60.0%        3       1     0           1",
-      "",
-      "stage  testers who change groups",
-      "pilot                          4",
-      "wide                           3",
-    ])
-  })
-}
-
-test "with no testers, there are no shares to show" with scenarios {
-  with_tool(() => {
-    write_file("testers", "id,status\n")
-    expect run_command("compare plan testers").stdout.lines()[3..5] == [
-      "dark-mode  (old)      20%       -        0",
-      "dark-mode  pilot      20%       -        0       0     0           0",
-    ]
-  })
-}
-
-// 3 of 2,000 is just 0.15%.
-test "a share that's halfway between two tenths is rounded up" with scenarios {
-  with_tool(() => {
-    rows = List.filled_by(2_000, n => "t{n},{if n < 3 { "protected" } else { "existing" }}\n")
-    write_file("testers", "id,status\n" + rows.join(""))
-    write_plan("plan", ["s"], [trial("x", 100, [0])])
-    expect run_command("compare plan testers").stdout.lines()[4]
-      == "x      s           0%    0.2%        3       0  1997           3"
-  })
-}
-
-test "changes lists who joins and who leaves, starting from the old module" with scenarios {
-  with_tool(() => {
-    expect run_command("changes plan testers") == printed([
-      "stage,trial,tester,change",
-      "pilot,dark-mode,bob,joins",
-      "pilot,dark-mode,cleo,leaves",
-      "pilot,tabs,dev,leaves",
-      "pilot,sidebar,cleo,leaves",
-      "pilot,sidebar,dev,leaves",
-      "pilot,sidebar,hana,joins",
-      "wide,dark-mode,cleo,joins",
-      "wide,dark-mode,hana,joins",
-      "wide,tabs,dev,joins",
-      "wide,sidebar,cleo,joins",
-    ])
-  })
 }
 
 // Ann's slots never give her dark-mode or sidebar, and give her tabs at the second stage.
@@ -222,41 +143,6 @@ test "an input isn't overwritten, and output that can't be saved is reported" wi
     expect read_file("plan") == plan_json and read_file("testers") == five_testers
     expect run_command("exceptions plan testers --out nowhere/saved")
       == failed(3, "couldn't write the output: nowhere/saved: no such file or folder")
-  })
-}
-
-test "a plan whose exclusive trials would meet is refused" with scenarios {
-  with_tool(() => {
-    write_file("plan", plan_json.replace("[10, 40]", "[10, 61]"))
-    expect run_command("members plan testers") == refused([overlap_at("wide")])
-  })
-}
-
-test "a refusal doesn't rule out unclaimed slots, which a trial can grow into" with scenarios {
-  with_tool(() => {
-    // This leaves 20 slots unclaimed, after sidebar's.
-    plan = plan_json.replace(`"weight": 40`, `"weight": 20`)
-    write_file("plan", plan.replace("[10, 30]", "[10, 40]"))
-    expect run_command("members plan testers").exit_code == 0
-
-    write_file("plan", plan.replace("[10, 30]", "[10, 41]"))
-    expect run_command("members plan testers") == refused([overlap_at("wide")])
-  })
-}
-
-test "a plan that a protected tester can't keep is refused, with each conflict" with scenarios {
-  with_tool(() => {
-    write_file("testers", "id,status\nann,protected\ndev,protected\neli,existing\njo,protected\n")
-    expect run_command("members plan testers")
-      == refused([protected_conflict("dev"), protected_conflict("jo")])
-  })
-}
-
-test "an overlap is named ahead of a protected tester's conflict" with scenarios {
-  with_tool(() => {
-    write_file("plan", plan_json.replace("[10, 40]", "[61, 61]"))
-    write_file("testers", "id,status\ndev,protected\n")
-    expect run_command("members plan testers") == refused([overlap_at("pilot")])
   })
 }
 
