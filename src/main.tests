@@ -191,6 +191,16 @@ test "an input isn't overwritten, and output that can't be saved is reported" wi
   })
 }
 
+test "a protected tester's exceptions aren't saved over the list" with scenarios {
+  with_tool(() => {
+    write_plan("plan", ["pilot"], [trial("dark-mode", 20, [20])])
+    write_file("testers", "id,status\nann,protected\n")
+    expect run_command("exceptions plan testers --out ./testers")
+      == failed(2, "--out names one of the inputs")
+    expect read_file("testers") == "id,status\nann,protected\n"
+  })
+}
+
 test "the plan in use isn't overwritten" with scenarios {
   with_plan_in_use(() => {
     live = read_file("live")

@@ -2,10 +2,11 @@
 import tasks
 import server/scenarios { run_command, write_file }
 import ../main {
-  failed, plan_json, printed, protected_conflict, refused, run_checked, with_tool, write_plan,
+  failed, layout, plan_json, printed, protected_conflict, refused, run_checked, with_tool,
+  write_plan,
 }
 import ../plans
-import ../sample_plans { trial }
+import ../sample_plans { set, trial }
 import ../testers
 import ./sample_testers { five_testers }
 
@@ -57,6 +58,20 @@ test "each mistake in a plan is named" with scenarios {
   with_tool(() => {
     write_file("plan", plan_json.replace(right, wrong))
     expect run_command("members plan testers") == failed(2, "plan: {message}")
+  })
+}
+
+test "a trial can't be in two sets" with scenarios {
+  with_tool(() => {
+    write_plan(
+      "plan",
+      ["pilot"],
+      [trial("tabs", 0, [10]), trial("sidebar", 0, [10]), trial("cards", 0, [10])],
+      [layout(60, 40), set("index", [("sidebar", 50), ("cards", 50)])],
+    )
+    write_file("testers", "id,status\nann,existing\n")
+    expect run_command("members plan testers")
+      == failed(2, "plan: sidebar is listed twice under exclusive, and can only be in one set")
   })
 }
 
@@ -133,6 +148,27 @@ test "a byte-order mark or a blank line hides no conflict" with scenarios {
   with_tool(() => {
     write_file("testers", "\u{feff}id,status\n\ndev,protected")
     expect run_command("members plan testers") == refused([protected_conflict("dev")])
+  })
+}
+
+test "a list from a spreadsheet may have its columns in any order, and quoted IDs" with scenarios {
+  with_tool(() => {
+    write_plan("plan", ["pilot, EU"], [trial("dark-mode", 0, [100])])
+    lines: List<Text> = [
+      "\u{feff}status,team,id",
+      `existing,a,"bob, jr"`,
+      "",
+      "protected,b,ann",
+      `new,c,"jo ""jj"" li"`,
+      "new,d,Ann",
+    ]
+    write_file("testers", lines.join("\r\n") + "\r\n")
+    expect run_command("members plan testers") == printed([
+      "stage,trial,tester",
+      `"pilot, EU",dark-mode,"bob, jr"`,
+      `"pilot, EU",dark-mode,"jo ""jj"" li"`,
+      `"pilot, EU",dark-mode,Ann`,
+    ])
   })
 }
 

@@ -76,6 +76,23 @@ test "with no testers, there are no shares to show" with scenarios {
   })
 }
 
+test "with no testers, compare still has its headcount and both tables" with scenarios {
+  with_tool(() => {
+    write_plan("plan", ["pilot"], [trial("dark-mode", 20, [20])])
+    write_file("testers", "id,status\n")
+    expect run_command("compare plan testers") == printed([
+      "testers: 0 new, 0 existing, 0 protected",
+      "",
+      "trial      stage  planned  actual  members  joined  left  exceptions",
+      "dark-mode  (old)      20%       -        0",
+      "dark-mode  pilot      20%       -        0       0     0           0",
+      "",
+      "stage  testers who change groups",
+      "pilot                          0",
+    ])
+  })
+}
+
 // 3 of 2,000 is just 0.15%.
 test "a share that's halfway between two tenths is rounded up" with scenarios {
   with_tool(() => {
@@ -84,5 +101,24 @@ test "a share that's halfway between two tenths is rounded up" with scenarios {
     write_plan("plan", ["s"], [trial("x", 100, [0])])
     expect run_command("compare plan testers").stdout.lines()[4]
       == "x      s           0%    0.2%        3       0  1997           3"
+  })
+}
+
+// 1 of 16 is just 6.25%.
+test "a retired trial's share counts the protected tester who keeps it" with scenarios {
+  with_tool(() => {
+    rows = List.filled_by(16, n => "t{n},{if n == 0 { "protected" } else { "existing" }}\n")
+    write_file("testers", "id,status\n" + rows.join(""))
+    write_plan("plan", ["retired"], [trial("dark-mode", 100, [0])])
+    expect run_command("compare plan testers") == printed([
+      "testers: 0 new, 15 existing, 1 protected",
+      "",
+      "trial      stage    planned  actual  members  joined  left  exceptions",
+      "dark-mode  (old)       100%  100.0%       16",
+      "dark-mode  retired       0%    6.3%        1       0    15           1",
+      "",
+      "stage    testers who change groups",
+      "retired                         15",
+    ])
   })
 }
