@@ -1,24 +1,14 @@
-import ./places { ExclusiveSet, Name, Share }
-import ./plans { Draft, Trial }
+import ./places { Name, Weight }
+import ./plans { Trial }
+import ./sample_plans { carrier, plan_of, set, trial }
 import ./seats { Carry }
 import ./slots { Slot }
 
-fn trial(name: Name, old_percent: Percent, percent: Percent) -> Trial {
-  Trial { name, old_percent, percents: [percent] }
-}
-
-fn plan_of(take trials: List<Trial>, take exclusive: List<ExclusiveSet> = []) -> Plan {
-  Plan(Draft { stages: ["pilot"], trials, exclusive })
-}
-
 // Puts the trial x on this ring, where a trial at 0% holds the slots before its first.
 fn placed(ring: Name, first: Slot, percent: Percent, old_percent: Percent = 0) -> Plan {
-  var shares: List<Share> = [Share { name: "x", weight: 1 }]
-  if first > 0 { shares.insert(0, Share { name: "spare", weight: first }) }
-  plan_of(
-    [trial("x", old_percent, percent), trial("spare", 0, 0)],
-    [ExclusiveSet { name: ring, trials: shares }],
-  )
+  var weights: List<(Name, Weight)> = [("x", 1)]
+  if first > 0 { weights.insert(0, ("spare", first)) }
+  plan_of([trial("x", old_percent, [percent]), trial("spare", 0, [0])], [set(ring, weights)])
 }
 
 fn breaches_of(in_use: Plan, edited: Plan, stage: Str = "pilot") -> List<Breach> {
@@ -27,13 +17,14 @@ fn breaches_of(in_use: Plan, edited: Plan, stage: Str = "pilot") -> List<Breach>
 }
 
 test "a trial can be dropped only if neither the old module nor this stage gives it out" {
-  expect breaches_of(plan_of([trial("x", 0, 0)]), plan_of([])) == []
-  expect breaches_of(plan_of([trial("x", 1, 0)]), plan_of([])) == [:drops("x")]
-  expect breaches_of(plan_of([trial("x", 0, 1)]), plan_of([])) == [:drops("x")]
+  expect breaches_of(plan_of([trial("x", 0, [0])]), plan_of([])) == []
+  expect breaches_of(plan_of([trial("x", 1, [0])]), plan_of([])) == [:drops("x")]
+  expect breaches_of(plan_of([trial("x", 0, [1])]), plan_of([])) == [:drops("x")]
 }
 
 test "a renamed trial is dropped, and its new name is no breach" {
-  expect breaches_of(plan_of([trial("x", 5, 100)]), plan_of([trial("X", 5, 100)])) == [:drops("x")]
+  expect breaches_of(plan_of([trial("x", 5, [100])]), plan_of([trial("X", 5, [100])]))
+    == [:drops("x")]
 }
 
 test "a changed old_percent is named, in place of a reshuffle" {
@@ -53,7 +44,7 @@ test "another ring reshuffles a trial unless it's at 0% or 100% in either plan" 
 }
 
 test "a set of a trial's own name is the ring that it had by itself" {
-  alone = plan_of([trial("x", 0, 30)])
+  alone = plan_of([trial("x", 0, [30])])
   expect breaches_of(alone, placed("x", 0, 30)) == []
   expect breaches_of(placed("x", 90, 40), alone) == []
   expect breaches_of(alone, placed("x", 1, 30)) == [:reshuffles("x", "pilot")]
@@ -85,24 +76,17 @@ test "on one ring, an edit is refused just when one tester leaves and another jo
 }
 
 test "breaches come in the order of the plan in use" {
-  in_use = plan_of([trial("x", 1, 5), trial("y", 0, 5), trial("z", 3, 5)])
-  edited = plan_of([trial("z", 4, 5), trial("x", 2, 5)])
+  in_use = plan_of([trial("x", 1, [5]), trial("y", 0, [5]), trial("z", 3, [5])])
+  edited = plan_of([trial("z", 4, [5]), trial("x", 2, [5])])
   expect breaches_of(in_use, edited)
     == [:changes_old_percent("x", 1, 2), :drops("y"), :changes_old_percent("z", 3, 4)]
 }
 
 test "the stage is found by its name in each plan, and no other is compared" {
-  in_use = Plan(Draft {
-    stages: ["pilot", "wide", "final"],
-    trials: [Trial { name: "x", old_percent: 0, percents: [10, 50, 100] }],
-  })
-
-  edited = Plan(Draft {
-    stages: ["final", "extra", "wide"],
-    trials: [Trial { name: "x", old_percent: 0, percents: [50, 0, 50] }],
-    exclusive: [ExclusiveSet { name: "s", trials: [Share { name: "x", weight: 50 }] }],
-  })
-
+  in_use = plan_of([trial("x", 0, [10, 50, 100])], stages: ["pilot", "wide", "final"])
+  edited = plan_of([trial("x", 0, [50, 0, 50])], [set("s", [("x", 50)])], stages: [
+    "final", "extra", "wide",
+  ])
   expect breaches_of(in_use, edited, "final") == []
   expect breaches_of(in_use, edited, "wide") == [:reshuffles("x", "wide")]
   expect check(in_use, edited, "extra") fails MissingStage.in_use
@@ -113,15 +97,9 @@ test "a blank stage, as from an unset shell variable, is one that the plans lack
   expect check(plan_of([]), plan_of([]), each("", " ")) fails MissingStage.in_use
 }
 
-fn carrier(name: Name, carry: Carry?, percent: Percent = 0) -> Trial {
-  Trial { ..trial(name, 10, percent), carry }
-}
-
 // The trials that are listed share the ring s, with 20 slots each.
 fn on_ring(listed: [Name], take trials: List<Trial>) -> Plan {
-  plan_of(trials, [
-    ExclusiveSet { name: "s", trials: listed.map(name => Share { name, weight: 20 }) },
-  ])
+  plan_of(trials, [set("s", listed.map(name => (name, Weight(20))))])
 }
 
 fn is_x_reshuffled_both_ways(a: Plan, b: Plan) -> Bool {
@@ -173,7 +151,7 @@ test "an edit may change percentages, the trials' order, and the carries on othe
 
 test "a carried rival's new old_percent is named for that trial alone" {
   x = carrier("x", none, 20)
-  edited = on_ring(["x", "y"], [x, Trial { ..carrier("y", 10), old_percent: 11 }])
+  edited = on_ring(["x", "y"], [x, trial("y", 11, [0], carry: 10)])
   expect breaches_of(on_ring(["x", "y"], [x, carrier("y", 10)]), edited)
     == [:changes_old_percent("y", 10, 11)]
 }

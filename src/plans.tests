@@ -1,6 +1,5 @@
-import ./places { Share, Weight }
-
-fn trial(name: Name, percents: List<Percent>) -> Trial { Trial { name, old_percent: 0, percents } }
+import ./places { Weight }
+import ./sample_plans { carrier, plan_of, set, trial }
 
 test "a plan is read from JSON" {
   plan = parse(
@@ -24,30 +23,19 @@ test "a value that's out of range, missing or misspelled is refused" {
 }
 
 test "names are unique, and each stage has a percentage" {
-  expect Plan(Draft { stages: ["a", "a"], trials: [] }) fails Mistake.repeated_stage("a")
-  expect Plan(Draft {
-    stages: ["a"],
-    trials: [trial("x", [1]), trial("x", [2])],
-  }) fails Mistake.repeated_trial("x")
-
-  expect Plan(Draft {
-    stages: ["a"],
-    trials: [trial("x", [1, 2])],
-  }) fails Mistake.wrong_percent_count("x")
+  expect plan_of([], stages: ["a", "a"]) fails Mistake.repeated_stage("a")
+  expect plan_of([trial("x", 0, [1]), trial("x", 0, [2])]) fails Mistake.repeated_trial("x")
+  expect plan_of([trial("x", 0, [1, 2])]) fails Mistake.wrong_percent_count("x")
 }
 
 // The checksum 0 is in slot 39 of this trial's ring.
 test "a tester is selected once the percentage passes their slot" {
-  plan = Plan(Draft { stages: ["a", "b"], trials: [trial("dark-mode", [39, 40])] })
+  plan = plan_of([trial("dark-mode", 0, [39, 40])], stages: ["a", "b"])
   expect not plan.selects(0, 0, 0) and plan.selects(0, 0, 1)
 }
 
-fn set(name: Name, weights: [(Name, Weight)]) -> ExclusiveSet {
-  ExclusiveSet { name, trials: weights.map(((member, weight)) => Share { name: member, weight }) }
-}
-
-fn with_sets(take exclusive: List<ExclusiveSet>) -> Plan {
-  Plan(Draft { stages: ["a"], trials: [trial("x", [1]), trial("y", [1])], exclusive })
+fn with_sets(exclusive: List<ExclusiveSet>) -> Plan {
+  plan_of([trial("x", 0, [1]), trial("y", 0, [1])], exclusive)
 }
 
 test "a set lists real trials, each of them once" {
@@ -68,15 +56,15 @@ test "a trial keeps its testers when it heads a new set of the same name" (
   checksum: i32,
   percent: Percent,
 ) {
-  draft = Draft { stages: ["a"], trials: [trial("x", [percent]), trial("y", [0])] }
-  in_set = Plan(Draft { ..draft, exclusive: [set("x", [("x", 50), ("y", 50)])] })
-  expect in_set.selects(checksum, 0, 0) == Plan(draft).selects(checksum, 0, 0)
+  trials: List<Trial> = [trial("x", 0, [percent]), trial("y", 0, [0])]
+  in_set = plan_of(trials, [set("x", [("x", 50), ("y", 50)])])
+  expect in_set.selects(checksum, 0, 0) == plan_of(trials).selects(checksum, 0, 0)
 }
 
 // The trials x and y have 30 and 70 slots, and these percentages at the second stage.
 fn rivals_at(x: Percent, y: Percent) -> Plan {
-  trials: List<Trial> = [trial("x", [0, x]), trial("y", [0, y])]
-  Plan(Draft { stages: ["a", "b"], trials, exclusive: [set("s", [("x", 30), ("y", 70)])] })
+  trials: List<Trial> = [trial("x", 0, [0, x]), trial("y", 0, [0, y])]
+  plan_of(trials, [set("s", [("x", 30), ("y", 70)])], stages: ["a", "b"])
 }
 
 test "a plan gives each trial's ring, and its slots at a stage" {
@@ -118,16 +106,12 @@ test "a trial can grow into just the slots that a refusal says it can" (
     }
   })
 
-  draft = Draft {
-    stages: ["a"],
-    trials: [trial("x", [x]), trial("y", [y])],
-    exclusive: [set("s", [("x", x_end), ("y", y_end - x_end)])],
-  }
-
+  trials: List<Trial> = [trial("x", 0, [x]), trial("y", 0, [y])]
+  rivals = set("s", [("x", x_end), ("y", y_end - x_end)])
   if follows_advice {
-    expect Plan(draft).are_exclusive(0, 1)
+    expect plan_of(trials, [rivals]).are_exclusive(0, 1)
   } else {
-    expect Plan(draft) fails Overlap { .. }
+    expect plan_of(trials, [rivals]) fails Overlap { .. }
   }
 }
 
@@ -147,22 +131,16 @@ test "a carry is a whole number from 1 to 99" {
   }
 }
 
-fn carrying(name: Name, carry: Carry?, percent: Percent = 0) -> Trial {
-  Trial { name, old_percent: 10, percents: [percent], carry }
-}
-
 test "a carry needs an old_percent above 0" {
-  trials: List<Trial> = [Trial { ..carrying("x", 1), old_percent: 0 }]
-  expect Plan(Draft { stages: ["a"], trials }) fails Mistake.nothing_to_carry("x")
+  expect plan_of([trial("x", 0, [0], carry: 1)]) fails Mistake.nothing_to_carry("x")
 }
 
 // The trials x and y have 30 and 70 slots, and z is by itself.
 fn rivals_carrying(x: Carry?, y: Carry?, percent: Percent = 0) -> Plan {
-  Plan(Draft {
-    stages: ["a"],
-    trials: [carrying("y", y, percent), carrying("z", 99), carrying("x", x, percent)],
-    exclusive: [set("s", [("x", 30), ("y", 70)])],
-  })
+  plan_of(
+    [carrier("y", y, percent), carrier("z", 99), carrier("x", x, percent)],
+    [set("s", [("x", 30), ("y", 70)])],
+  )
 }
 
 test "a carry is at most its trial's weight, and a set's carries leave a slot over" {

@@ -1,10 +1,8 @@
-import ./places { Share }
-import ./plans { Draft, Trial }
+import ./sample_plans { carrier, plan_of, set, trial }
 import ./slots { Percent }
 
 test "a new tester has no old group" {
-  trial = Trial { name: "dark-mode", old_percent: 100, percents: [0] }
-  rollout = apply(Plan(Draft { stages: ["a"], trials: [trial] }), [
+  rollout = apply(plan_of([trial("dark-mode", 100, [0])]), [
     Tester { id: "ann", status: :existing },
     Tester { id: "bob", status: :new },
   ])
@@ -12,27 +10,17 @@ test "a new tester has no old group" {
 }
 
 test "a protected tester stays in at 0%, and out at 100%" (id: Text) {
-  trials: List<Trial> = [
-    Trial { name: "retired", old_percent: 100, percents: [0] },
-    Trial { name: "launched", old_percent: 0, percents: [100] },
-  ]
-  rollout = apply(Plan(Draft { stages: ["a"], trials }), [Tester { id, status: :protected }])
+  plan = plan_of([trial("retired", 100, [0]), trial("launched", 0, [100])])
+  rollout = apply(plan, [Tester { id, status: :protected }])
   expect rollout.has(0, 0, 0) and not rollout.has(0, 1, 0)
 }
 
 // The exclusive trials x, y and z, with these old percentages. The plan gives everyone z.
 fn three_rivals(x: Percent, y: Percent, z: Percent) -> Plan {
-  trials: List<Trial> = [
-    Trial { name: "x", old_percent: x, percents: [0] },
-    Trial { name: "y", old_percent: y, percents: [0] },
-    Trial { name: "z", old_percent: z, percents: [100] },
-  ]
-  set = ExclusiveSet {
-    name: "s",
-    trials: trials.map(trial => Share { name: trial.name, weight: 30 }),
-  }
-
-  Plan(Draft { stages: ["a"], trials, exclusive: [set] })
+  plan_of(
+    [trial("x", x, [0]), trial("y", y, [0]), trial("z", z, [100])],
+    [set("s", [("x", 30), ("y", 30), ("z", 30)])],
+  )
 }
 
 test "a protected tester isn't given the rival of a trial that they keep" {
@@ -74,12 +62,7 @@ fn crowd() -> List<Tester> {
 test "a trial at its carry has just today's testers, and new ones by their usual slots" (
   carry: Carry,
 ) {
-  draft = Draft {
-    stages: ["a"],
-    trials: [Trial { name: "x", old_percent: 20, percents: [carry], carry }],
-  }
-
-  rollout = apply(Plan(draft), crowd())
+  rollout = apply(plan_of([trial("x", 20, [carry], carry)]), crowd())
   for tester, person in rollout.testers {
     expect rollout.has(tester, 0, 0)
       == if person.status == :new {
@@ -92,16 +75,8 @@ test "a trial at its carry has just today's testers, and new ones by their usual
 
 test "rivals at their carries give each of today's testers just one that they had" {
   (x, y): (Carry, Carry) = each((1, 1), (60, 39), (1, 40))
-  trials: List<Trial> = [
-    Trial { name: "y", old_percent: 10, percents: [y], carry: y },
-    Trial { name: "x", old_percent: 10, percents: [x], carry: x },
-  ]
-  set = ExclusiveSet {
-    name: "s",
-    trials: [Share { name: "x", weight: 60 }, Share { name: "y", weight: 40 }],
-  }
-
-  rollout = apply(Plan(Draft { stages: ["a"], trials, exclusive: [set] }), crowd())
+  plan = plan_of([carrier("y", y, y), carrier("x", x, x)], [set("s", [("x", 60), ("y", 40)])])
+  rollout = apply(plan, crowd())
   for tester, person in rollout.testers {
     if person.status == :new { continue }
     had = [0, 1].filter(trial => rollout.had(tester, trial))
