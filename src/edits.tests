@@ -1,5 +1,5 @@
+import ./drafts { Trial }
 import ./places { Name, Weight }
-import ./plans { Trial }
 import ./sample_plans { carrier, plan_of, set, trial }
 import ./seats { Carry }
 import ./slots { Slot }

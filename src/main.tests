@@ -4,9 +4,9 @@
 import server/scenarios {
   CommandResult, check_all_or_nothing, read_file, run_command, start_command, write_file,
 }
+import ./drafts { Draft, Stages, Trial }
 import ./end_to_end/sample_testers { eight_testers, five_testers }
 import ./places { ExclusiveSet, Weight }
-import ./plans { Draft, Stages, Trial }
 import ./sample_plans { set, trial }
 import ./slots { Percent }
 

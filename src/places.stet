@@ -48,6 +48,12 @@ pub fn set_of(trial: Str, sets: [ExclusiveSet]) -> Size? {
   sets.find_where(set => set.lists(trial))
 }
 
+pub spec fn is_each_in_one_set(sets: [ExclusiveSet]) -> Bool {
+  every position, set in sets {
+    every share in set.trials { set_of(share.name, sets) == position }
+  }
+}
+
 pub fn place_of(trial: Str, sets: [ExclusiveSet]) -> Place {
   position = set_of(trial, sets)
     else return Place { set: none, ring: trial, seed: slots.seed_for(trial), first: 0 }

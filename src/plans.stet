@@ -1,22 +1,11 @@
 // A rollout plan: its stages, its trials, and the slots that each trial fills at each stage.
 part proofs/plans, proofs/carries
 
-import json { Json }
+import json
+import ./drafts { Draft, Stages, Trial }
 import ./places { ExclusiveSet, Name, Place, place_of }
-import ./seats { Carried, Carry }
+import ./seats { Carried }
 import ./slots { Percent, Slot, Span }
-
-pub type Stages = List<Name> where not it.is_empty(), "needs at least one stage"
-
-// `old_percent` has no default, since leaving it out by mistake would hide who has the trial today.
-pub data Trial { name: Name, old_percent: Percent, percents: List<Percent>, carry: Carry? = none }
-
-pub Trial is Json { null_is_none = false }
-
-// A plan as it's written, before it's checked.
-pub data Draft { stages: Stages, trials: List<Trial>, exclusive: List<ExclusiveSet> = [] }
-
-pub Draft is Json
 
 // The rules for a draft, apart from those on overlaps.
 spec fn has_valid_trials(draft: Draft) -> Bool {
@@ -80,7 +69,7 @@ pub type Plan {
   claim has_no_repeat(@stages) and has_no_repeat(@trials.map(trial => trial.name))
   claim has_every_percent(@trials, @stages)
   claim every at, trial in @trials { @places[at] == place_of(trial.name, @exclusive) }
-  claim is_each_in_one_set(@exclusive)
+  claim places.is_each_in_one_set(@exclusive)
   claim every set in @exclusive { set.lists_each_once() }
   claim are_rivals_apart(@trials, @places, @stages.size)
   claim every at, ring in @carried {
@@ -91,19 +80,13 @@ spec fn has_every_percent(trials: [Trial], stages: [Name]) -> Bool {
   every trial in trials { trial.percents.size == stages.size }
 }
 
-spec fn is_each_in_one_set(sets: [ExclusiveSet]) -> Bool {
-  every position, set in sets {
-    every share in set.trials { places.set_of(share.name, sets) == position }
-  }
-}
-
 spec fn are_rivals_apart(trials: [Trial], trial_places: [Place], stage_count: Size) -> Bool {
   every a in 0..trials.size {
     every b in 0..trials.size {
       if a != b and trial_places[a].is_in_set_with(trial_places[b]) {
         every stage in 0..stage_count {
-          not span(trials[a], trial_places[a], stage)
-            .overlaps(span(trials[b], trial_places[b], stage))
+          not trials[a].span(trial_places[a], stage)
+            .overlaps(trials[b].span(trial_places[b], stage))
         }
       }
     }
@@ -327,7 +310,7 @@ fn check_trials(draft: Draft) {
 fn check_sets(draft: Draft) {
   claim succeeds == has_valid_sets(draft)
   claim if fails mistake { has_mistake(draft, mistake) }
-  claim if succeeds { is_each_in_one_set(draft.exclusive) }
+  claim if succeeds { places.is_each_in_one_set(draft.exclusive) }
 
   if first_repeat(draft.exclusive.map(set => set.name)) is some(name) {
     fail Mistake.repeated_set(name)
@@ -379,7 +362,7 @@ fn check_carries(draft: Draft) {
 fn check_overlaps(draft: Draft, trial_places: [Place]) {
   require trial_places.size == draft.trials.size
   proved require has_every_percent(draft.trials, draft.stages)
-  proved require is_placed(draft, trial_places)
+  proved require drafts.is_placed(draft, trial_places)
   claim succeeds == are_rivals_apart(draft.trials, trial_places, draft.stages.size)
   claim if fails overlap { has_overlap(draft, overlap) }
 
@@ -387,7 +370,7 @@ fn check_overlaps(draft: Draft, trial_places: [Place]) {
     for b, second in draft.trials {
       if a == b or not trial_places[a].is_in_set_with(trial_places[b]) { continue }
       for stage, name in draft.stages {
-        if span(first, trial_places[a], stage).overlaps(span(second, trial_places[b], stage)) {
+        if first.span(trial_places[a], stage).overlaps(second.span(trial_places[b], stage)) {
           proof spans_meet_as_the_weights_say(draft.exclusive, first, second, stage)
           fail Overlap { stage: name, first: first.name, second: second.name }
         }
@@ -396,15 +379,10 @@ fn check_overlaps(draft: Draft, trial_places: [Place]) {
   }
 }
 
-fn span(trial: Trial, place: Place, stage: Size) -> Span {
-  require stage < trial.percents.size
-
-  Span { first: place.first, size: trial.percents[stage] }
-}
-
 fn carried_by_ring(draft: Draft, trial_places: [Place]) -> List<List<Carried>> {
   require trial_places.size == draft.trials.size
-  proved require is_placed(draft, trial_places) and has_valid_carries(draft.trials, draft.exclusive)
+  proved require drafts.is_placed(draft, trial_places)
+    and has_valid_carries(draft.trials, draft.exclusive)
   proved require has_no_repeat(draft.trials.map(trial => trial.name))
   claim result.size == draft.trials.size
   claim every at, ring in result {
@@ -538,7 +516,7 @@ pub fn Plan.span_of(self, trial: Size, stage: Size) -> Span {
     }
   }
 
-  span(@trials[trial], @places[trial], stage)
+  @trials[trial].span(@places[trial], stage)
 }
 
 pub spec fn Plan.shares_a_ring(self, a: Size, b: Size) -> Bool {
@@ -647,7 +625,7 @@ pub fn Plan.selects(self, checksum: i32, trial: Size, stage: Size) -> Bool {
     )
   }
 
-  span(@trials[trial], place, stage).has(slots.slot_of(checksum, place.seed))
+  @trials[trial].span(place, stage).has(slots.slot_of(checksum, place.seed))
 }
 
 // Whether this is the same trial in two plans, or in one plan twice, in the same place, with the

@@ -1,5 +1,6 @@
 import ./places { Weight }
 import ./sample_plans { carrier, plan_of, set, trial }
+import ./seats { Carry }
 
 test "a plan is read from JSON" {
   plan = parse(

@@ -2,10 +2,11 @@
 // Testers, trials and stages are named by their positions.
 part proofs/rollouts
 
+import ./drafts { Trial }
 import ./edits
 import ./legacy { Legacy }
 import ./places { ExclusiveSet }
-import ./plans { Plan, Trial }
+import ./plans { Plan }
 import ./seats { Carried, Carry }
 import ./slots { Slot }
 import ./testers { Tester }

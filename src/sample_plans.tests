@@ -1,6 +1,7 @@
 // How every test builds a plan.
+import ./drafts { Draft, Stages, Trial }
 import ./places { ExclusiveSet, Name, Share, Weight }
-import ./plans { Draft, Plan, Stages, Trial }
+import ./plans { Plan }
 import ./seats { Carry }
 import ./slots { Percent }
 

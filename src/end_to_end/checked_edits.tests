@@ -1,10 +1,10 @@
 // Checking an edit against the plan in use, by --in-use and --at.
 import server/scenarios { CommandResult, read_file, run_command, write_file }
+import ../drafts { Trial }
 import ../main {
   failed, layout, overlap_at, plan_json, printed, protected_conflict, refused, run_checked,
   with_plan_in_use, with_tool, write_plan, write_rivals,
 }
-import ../plans { Trial }
 import ../sample_plans { set, trial }
 
 test "raising two rivals with weights to match is refused, if it's checked" with scenarios {

@@ -36,7 +36,7 @@ proof fn a_rings_carries_fit(
   draft: Draft,
   trial_places: [Place],
 ) {
-  require trial < draft.trials.size and is_placed(draft, trial_places)
+  require trial < draft.trials.size and drafts.is_placed(draft, trial_places)
   require has_no_repeat(draft.trials.map(other => other.name))
   require has_valid_carries(draft.trials, draft.exclusive)
   require are_all_carries(carries, draft.trials.size, draft, trial_places)
@@ -82,7 +82,7 @@ proof fn a_rings_carries_fit(
 
 // A carry is at most its trial's weight, so it ends before the next trial starts.
 proof fn carries_are_apart(a: Carried, b: Carried, draft: Draft, trial_places: [Place]) {
-  require is_placed(draft, trial_places) and has_valid_carries(draft.trials, draft.exclusive)
+  require drafts.is_placed(draft, trial_places) and has_valid_carries(draft.trials, draft.exclusive)
   require has_no_repeat(draft.trials.map(trial => trial.name))
   require is_carry(a, draft.trials, trial_places) and is_carry(b, draft.trials, trial_places)
 
@@ -113,7 +113,7 @@ proof fn a_carry_is_within_its_share(
   trial_places: [Place],
   position: Size,
 ) {
-  require is_placed(draft, trial_places) and has_valid_carries(draft.trials, draft.exclusive)
+  require drafts.is_placed(draft, trial_places) and has_valid_carries(draft.trials, draft.exclusive)
   require is_carry(carried, draft.trials, trial_places)
     and trial_places[carried.trial].set == position
 

@@ -1,30 +1,20 @@
 // Lemmas that tie the code's places and spans to the weights in a plan.
 part of plans
 
-spec fn is_placed(draft: Draft, trial_places: [Place]) -> Bool {
-  trial_places.size == draft.trials.size
-    and is_each_in_one_set(draft.exclusive)
-    and (every set in draft.exclusive { set.lists_each_once() })
-    and every at, trial in draft.trials {
-      trial_places[at] == place_of(trial.name, draft.exclusive)
-    }
-}
-
 proof fn spans_meet_as_the_weights_say(sets: [ExclusiveSet], a: Trial, b: Trial, stage: Size) {
   require stage < a.percents.size and stage < b.percents.size
-  require is_each_in_one_set(sets) and every set in sets { set.lists_each_once() }
+  require places.is_each_in_one_set(sets) and every set in sets { set.lists_each_once() }
 
   spec place_a = place_of(a.name, sets)
   spec place_b = place_of(b.name, sets)
   claim would_share_a_slot(sets, a, b, stage)
-    == (place_a.is_in_set_with(place_b)
-      and span(a, place_a, stage).overlaps(span(b, place_b, stage)))
+    == (place_a.is_in_set_with(place_b) and a.span(place_a, stage).overlaps(b.span(place_b, stage)))
 
   if place_a.set is some(position) and place_b.set == position {
     prove every slot: Slot {
-      sets[position].gives(a.name, a.percents[stage], slot) == span(a, place_a, stage).has(slot)
+      sets[position].gives(a.name, a.percents[stage], slot) == a.span(place_a, stage).has(slot)
         and sets[position].gives(b.name, b.percents[stage], slot)
-          == span(b, place_b, stage).has(slot)
+          == b.span(place_b, stage).has(slot)
     } by {
       places.a_place_follows_the_weights(a.name, sets, position, a.percents[stage], slot)
       places.a_place_follows_the_weights(b.name, sets, position, b.percents[stage], slot)
@@ -33,7 +23,7 @@ proof fn spans_meet_as_the_weights_say(sets: [ExclusiveSet], a: Trial, b: Trial,
 }
 
 proof fn rivals_are_apart_unless_they_overlap(draft: Draft, trial_places: [Place]) {
-  require has_every_percent(draft.trials, draft.stages) and is_placed(draft, trial_places)
+  require has_every_percent(draft.trials, draft.stages) and drafts.is_placed(draft, trial_places)
 
   claim are_rivals_apart(draft.trials, trial_places, draft.stages.size) == has_no_overlap(draft)
 
@@ -42,7 +32,7 @@ proof fn rivals_are_apart_unless_they_overlap(draft: Draft, trial_places: [Place
       every stage in 0..draft.stages.size {
         would_share_a_slot(draft.exclusive, first, second, stage)
           == (trial_places[a].is_in_set_with(trial_places[b])
-            and span(first, trial_places[a], stage).overlaps(span(second, trial_places[b], stage)))
+            and first.span(trial_places[a], stage).overlaps(second.span(trial_places[b], stage)))
       }
     }
   } by {
