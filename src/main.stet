@@ -7,6 +7,7 @@ import io
 import json
 import system
 import ./edits
+import ./mistakes
 import ./plans { Plan }
 import ./reports
 import ./rollouts { Rollout }
@@ -52,7 +53,7 @@ fn read_plan(file: cli.File) -> Plan {
     fail match e {
       io.Error(error) => Failure.bad_input("{error.unquoted()}")
       json.Error(error) => Failure.bad_input("{file}: {error}")
-      plans.Mistake(mistake) => Failure.bad_input("{file}: {mistake.message()}")
+      mistakes.Mistake(mistake) => Failure.bad_input("{file}: {mistake.message()}")
       plans.Overlap(overlap) => Failure.refused([overlap.message()])
     }
   }

@@ -3,59 +3,10 @@ part proofs/plans, proofs/carries
 
 import json
 import ./drafts { Draft, Stages, Trial }
+import ./mistakes { Mistake }
 import ./places { ExclusiveSet, Name, Place, place_of }
 import ./seats { Carried }
 import ./slots { Percent, Slot, Span }
-
-// The rules for a draft, apart from those on overlaps.
-spec fn has_valid_trials(draft: Draft) -> Bool {
-  has_no_repeat(draft.stages)
-    and has_no_repeat(draft.trials.map(trial => trial.name))
-    and has_every_percent(draft.trials, draft.stages)
-}
-
-spec fn has_valid_sets(draft: Draft) -> Bool {
-  has_no_repeat(draft.exclusive.map(set => set.name)) and every position, set in draft.exclusive {
-    (set.lists(set.name) or not has_trial(draft, set.name))
-      and set.lists_each_once()
-      and every share in set.trials {
-        has_trial(draft, share.name)
-          and every earlier in 0..position { not draft.exclusive[earlier].lists(share.name) }
-      }
-  }
-}
-
-spec fn has_valid_carries(trials: [Trial], sets: [ExclusiveSet]) -> Bool {
-  (every trial in trials {
-    not has_nothing_to_carry(trial) and not outgrows_its_weight(trial, sets)
-  }) and every set in sets { total_carry(set, trials) <= 99 }
-}
-
-spec fn has_nothing_to_carry(trial: Trial) -> Bool {
-  trial.carry is not none and trial.old_percent == 0
-}
-
-spec fn outgrows_its_weight(trial: Trial, sets: [ExclusiveSet]) -> Bool {
-  trial.carry is some(carry) and any set in sets {
-    any share in set.trials { share.name == trial.name and carry > share.weight }
-  }
-}
-
-spec fn total_carry(set: ExclusiveSet, trials: [Trial]) -> Int {
-  trials.sum(trial => if set.lists(trial.name) { trial.carry else 0 } else { 0 })
-}
-
-spec fn has_no_mistake(draft: Draft) -> Bool {
-  has_valid_trials(draft)
-    and has_valid_sets(draft)
-    and has_valid_carries(draft.trials, draft.exclusive)
-}
-
-spec fn has_no_repeat(names: [Name]) -> Bool {
-  every a in 0..names.size {
-    every b in 0..a { names[a] != names[b] }
-  }
-}
 
 // A draft that has been checked. Other modules name its trials and stages by their positions.
 pub type Plan {
@@ -66,8 +17,8 @@ pub type Plan {
   carried: List<List<Carried>>,  // for each trial, what's carried on its ring
 }
   claim @places.size == @trials.size and @carried.size == @trials.size
-  claim has_no_repeat(@stages) and has_no_repeat(@trials.map(trial => trial.name))
-  claim has_every_percent(@trials, @stages)
+  claim mistakes.has_no_repeat(@stages) and mistakes.has_no_repeat(@trials.map(trial => trial.name))
+  claim mistakes.has_every_percent(@trials, @stages)
   claim every at, trial in @trials { @places[at] == place_of(trial.name, @exclusive) }
   claim places.is_each_in_one_set(@exclusive)
   claim every set in @exclusive { set.lists_each_once() }
@@ -75,10 +26,6 @@ pub type Plan {
   claim every at, ring in @carried {
     seats.fit_one_ring(ring) and is_carried_on_ring(ring, at, @trials, @places)
   }
-
-spec fn has_every_percent(trials: [Trial], stages: [Name]) -> Bool {
-  every trial in trials { trial.percents.size == stages.size }
-}
 
 spec fn are_rivals_apart(trials: [Trial], trial_places: [Place], stage_count: Size) -> Bool {
   every a in 0..trials.size {
@@ -119,76 +66,6 @@ spec fn is_carry(carried: Carried, trials: [Trial], trial_places: [Place]) -> Bo
     and trials[carried.trial].carry is some(size)
     and carried.span.size == size
     and carried.span.first == trial_places[carried.trial].first
-}
-
-pub type Mistake =
-  | repeated_stage(name: Text)
-  | repeated_trial(name: Text)
-  | wrong_percent_count(trial: Text)
-  | repeated_set(name: Text)
-  | unknown_trial(set: Text, trial: Text)
-  | listed_twice(trial: Text)
-  | borrowed_name(set: Text)
-  | nothing_to_carry(trial: Text)
-  | carry_above_weight(trial: Text)
-  | too_much_carried(set: Text)
-
-// Whether the draft really has this mistake.
-spec fn has_mistake(draft: Draft, mistake: Mistake) -> Bool {
-  match mistake {
-    :repeated_stage(name) => is_repeated(name, draft.stages)
-    :repeated_trial(name) => is_repeated(name, draft.trials.map(trial => trial.name))
-    :wrong_percent_count(name) => any trial in draft.trials {
-      trial.name == name and trial.percents.size != draft.stages.size
-    }
-    :repeated_set(name) => is_repeated(name, draft.exclusive.map(set => set.name))
-    :unknown_trial(name, trial) => not has_trial(draft, trial)
-      and any set in draft.exclusive { set.name == name and set.lists(trial) }
-    :listed_twice(trial) => is_listed_twice(trial, draft.exclusive)
-    :borrowed_name(name) => has_trial(draft, name)
-      and any set in draft.exclusive { set.name == name and not set.lists(name) }
-    :nothing_to_carry(name) => any trial in draft.trials {
-      trial.name == name and has_nothing_to_carry(trial)
-    }
-    :carry_above_weight(name) => any trial in draft.trials {
-      trial.name == name and outgrows_its_weight(trial, draft.exclusive)
-    }
-    :too_much_carried(name) => any set in draft.exclusive {
-      set.name == name and total_carry(set, draft.trials) > 99
-    }
-  }
-}
-
-spec fn has_trial(draft: Draft, name: Str) -> Bool {
-  any trial in draft.trials { trial.name == name }
-}
-
-spec fn is_repeated(name: Str, names: [Name]) -> Bool {
-  any a in 0..names.size {
-    any b in 0..a { names[a] == name and names[b] == name }
-  }
-}
-
-spec fn is_listed_twice(trial: Str, sets: [ExclusiveSet]) -> Bool {
-  any a, set in sets {
-    is_repeated(trial, set.trials.map(share => share.name))
-      or any b in 0..a { set.lists(trial) and sets[b].lists(trial) }
-  }
-}
-
-pub fn Mistake.message(self) -> Text {
-  match self {
-    :repeated_stage(name) => "two stages are named {name}"
-    :repeated_trial(name) => "two trials are named {name}"
-    :wrong_percent_count(trial) => "the trial {trial} needs one percentage for each stage"
-    :repeated_set(name) => "two exclusive sets are named {name}"
-    :unknown_trial(set, trial) => "the exclusive set {set} lists {trial}, which isn't a trial"
-    :listed_twice(trial) => "{trial} is listed twice under exclusive, and can only be in one set"
-    :borrowed_name(set) => "the exclusive set {set} has the name of a trial that isn't in it"
-    :nothing_to_carry(trial) => "the trial {trial} has a carry, but its old_percent is 0"
-    :carry_above_weight(trial) => "the trial {trial} has a carry that's above its weight"
-    :too_much_carried(set) => "the carries in the exclusive set {set} add up to more than 99"
-  }
 }
 
 // Two exclusive trials that would fill the same slot.
@@ -236,14 +113,14 @@ pub fn parse(source: [u8]) -> Plan { Plan(json.decode_strict<Draft>(source)) }
 
 pub fn Plan.new(draft: Draft) -> Plan {
   // **Every valid plan is accepted,** and no other.
-  claim succeeds == (has_no_mistake(draft) and has_no_overlap(draft))
+  claim succeeds == (mistakes.has_no_mistake(draft) and has_no_overlap(draft))
 
   // **The overlap that a refusal names is real.**
   claim if fails Overlap(overlap) { has_overlap(draft, overlap) }
 
   // **A mistake is reported just when there is one,** and it's one that the draft has.
-  claim (fails Mistake(_)) == not has_no_mistake(draft)
-  claim if fails Mistake(mistake) { has_mistake(draft, mistake) }
+  claim (fails Mistake(_)) == not mistakes.has_no_mistake(draft)
+  claim if fails Mistake(mistake) { mistakes.has_mistake(draft, mistake) }
 
   claim if succeeds {
     result.stages == draft.stages
@@ -251,9 +128,7 @@ pub fn Plan.new(draft: Draft) -> Plan {
       and result.exclusive == draft.exclusive
   }
 
-  check_trials(draft)
-  check_sets(draft)
-  check_carries(draft)
+  mistakes.check(draft)
   trial_places = draft.trials.map(trial => place_of(trial.name, draft.exclusive))
   proof rivals_are_apart_unless_they_overlap(draft, trial_places)
   check_overlaps(draft, trial_places)
@@ -269,7 +144,7 @@ pub fn Plan.new(draft: Draft) -> Plan {
 
 // **A plan that keeps each trial within its weight has no overlap.**
 pub proof fn trials_within_their_weights_never_overlap(draft: Draft) {
-  require has_valid_trials(draft)
+  require mistakes.has_valid_trials(draft)
   require every set in draft.exclusive {
     every share in set.trials {
       every trial in draft.trials {
@@ -293,75 +168,9 @@ pub proof fn trials_within_their_weights_never_overlap(draft: Draft) {
   }
 }
 
-fn check_trials(draft: Draft) {
-  claim succeeds == has_valid_trials(draft)
-  claim if fails mistake { has_mistake(draft, mistake) }
-
-  if first_repeat(draft.stages) is some(name) { fail Mistake.repeated_stage(name) }
-  if first_repeat(draft.trials.map(trial => trial.name)) is some(name) {
-    fail Mistake.repeated_trial(name)
-  }
-
-  for trial in draft.trials {
-    if trial.percents.size != draft.stages.size { fail Mistake.wrong_percent_count(trial.name) }
-  }
-}
-
-fn check_sets(draft: Draft) {
-  claim succeeds == has_valid_sets(draft)
-  claim if fails mistake { has_mistake(draft, mistake) }
-  claim if succeeds { places.is_each_in_one_set(draft.exclusive) }
-
-  if first_repeat(draft.exclusive.map(set => set.name)) is some(name) {
-    fail Mistake.repeated_set(name)
-  }
-
-  names = Set.of(draft.trials.map(trial => trial.name))
-
-  // Without this step, the proof takes a long search.
-  prove every name: Name { names.has(name) == has_trial(draft, name) }
-
-  for position, set in draft.exclusive {
-    // A name chooses a ring, so the set would be sharing one with that trial.
-    if names.has(set.name) and not set.lists(set.name) { fail Mistake.borrowed_name(set.name) }
-    if first_repeat(set.trials.map(share => share.name)) is some(name) {
-      fail Mistake.listed_twice(name)
-    }
-
-    for share in set.trials {
-      if places.set_of(share.name, draft.exclusive) != position {
-        fail Mistake.listed_twice(share.name)
-      }
-
-      if not names.has(share.name) { fail Mistake.unknown_trial(set.name, share.name) }
-    }
-  }
-}
-
-fn check_carries(draft: Draft) {
-  claim succeeds == has_valid_carries(draft.trials, draft.exclusive)
-  claim if fails mistake { has_mistake(draft, mistake) }
-
-  carriers = draft.trials.filter(trial => trial.carry is not none)
-  for trial in carriers {
-    if trial.old_percent == 0 { fail Mistake.nothing_to_carry(trial.name) }
-    for set in draft.exclusive {
-      if set.trials.any(share => share.name == trial.name and share.weight < (trial.carry else 0)) {
-        fail Mistake.carry_above_weight(trial.name)
-      }
-    }
-  }
-
-  // A tester who has none of a set's carried trials needs a slot to sit in.
-  for set in draft.exclusive {
-    total = carriers.sum(trial => if set.lists(trial.name) { trial.carry else 0 } else { 0 })
-    if total >= slots.slot_count { fail Mistake.too_much_carried(set.name) }
-  }
-}
-
 fn check_overlaps(draft: Draft, trial_places: [Place]) {
   require trial_places.size == draft.trials.size
-  proved require has_every_percent(draft.trials, draft.stages)
+  proved require mistakes.has_every_percent(draft.trials, draft.stages)
   proved require drafts.is_placed(draft, trial_places)
   claim succeeds == are_rivals_apart(draft.trials, trial_places, draft.stages.size)
   claim if fails overlap { has_overlap(draft, overlap) }
@@ -382,8 +191,8 @@ fn check_overlaps(draft: Draft, trial_places: [Place]) {
 fn carried_by_ring(draft: Draft, trial_places: [Place]) -> List<List<Carried>> {
   require trial_places.size == draft.trials.size
   proved require drafts.is_placed(draft, trial_places)
-    and has_valid_carries(draft.trials, draft.exclusive)
-  proved require has_no_repeat(draft.trials.map(trial => trial.name))
+    and mistakes.has_valid_carries(draft.trials, draft.exclusive)
+  proved require mistakes.has_no_repeat(draft.trials.map(trial => trial.name))
   claim result.size == draft.trials.size
   claim every at, ring in result {
     seats.fit_one_ring(ring) and is_carried_on_ring(ring, at, draft.trials, trial_places)
@@ -416,23 +225,6 @@ fn are_on_one_ring(a: Size, b: Size, trial_places: [Place]) -> Bool {
   require a < trial_places.size and b < trial_places.size
 
   a == b or trial_places[a].is_in_set_with(trial_places[b])
-}
-
-fn first_repeat(names: [Name]) -> Name? {
-  claim (result is none) == has_no_repeat(names)
-  claim if result is some(name) { is_repeated(name, names) }
-
-  var seen = Set<Name>()
-  for at, name in names {
-    invariant every other: Name {
-      seen.has(other) == any earlier in 0..at { names[earlier] == other }
-    }
-
-    if seen.has(name) { return name }
-    seen.add(name)
-  }
-
-  none
 }
 
 pub fn Plan.are_exclusive(self, a: Size, b: Size) -> Bool {

@@ -17,7 +17,7 @@ spec fn are_all_carries(carries: [Carried], end: Int, draft: Draft, trial_places
     })
     and every set in draft.exclusive {
       carries.sum(carried => size_in_set(carried, set, draft.trials))
-        == total_carry(set, draft.trials[..end])
+        == mistakes.total_carry(set, draft.trials[..end])
     }
 }
 
@@ -37,8 +37,8 @@ proof fn a_rings_carries_fit(
   trial_places: [Place],
 ) {
   require trial < draft.trials.size and drafts.is_placed(draft, trial_places)
-  require has_no_repeat(draft.trials.map(other => other.name))
-  require has_valid_carries(draft.trials, draft.exclusive)
+  require mistakes.has_no_repeat(draft.trials.map(other => other.name))
+  require mistakes.has_valid_carries(draft.trials, draft.exclusive)
   require are_all_carries(carries, draft.trials.size, draft, trial_places)
   require is_permutation(
     ring,
@@ -82,8 +82,9 @@ proof fn a_rings_carries_fit(
 
 // A carry is at most its trial's weight, so it ends before the next trial starts.
 proof fn carries_are_apart(a: Carried, b: Carried, draft: Draft, trial_places: [Place]) {
-  require drafts.is_placed(draft, trial_places) and has_valid_carries(draft.trials, draft.exclusive)
-  require has_no_repeat(draft.trials.map(trial => trial.name))
+  require drafts.is_placed(draft, trial_places)
+    and mistakes.has_valid_carries(draft.trials, draft.exclusive)
+  require mistakes.has_no_repeat(draft.trials.map(trial => trial.name))
   require is_carry(a, draft.trials, trial_places) and is_carry(b, draft.trials, trial_places)
 
   claim a.span.first + a.span.size <= 100
@@ -113,7 +114,8 @@ proof fn a_carry_is_within_its_share(
   trial_places: [Place],
   position: Size,
 ) {
-  require drafts.is_placed(draft, trial_places) and has_valid_carries(draft.trials, draft.exclusive)
+  require drafts.is_placed(draft, trial_places)
+    and mistakes.has_valid_carries(draft.trials, draft.exclusive)
   require is_carry(carried, draft.trials, trial_places)
     and trial_places[carried.trial].set == position
 

@@ -23,7 +23,8 @@ proof fn spans_meet_as_the_weights_say(sets: [ExclusiveSet], a: Trial, b: Trial,
 }
 
 proof fn rivals_are_apart_unless_they_overlap(draft: Draft, trial_places: [Place]) {
-  require has_every_percent(draft.trials, draft.stages) and drafts.is_placed(draft, trial_places)
+  require mistakes.has_every_percent(draft.trials, draft.stages)
+    and drafts.is_placed(draft, trial_places)
 
   claim are_rivals_apart(draft.trials, trial_places, draft.stages.size) == has_no_overlap(draft)
 
