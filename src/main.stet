@@ -8,6 +8,7 @@ import json
 import system
 import ./edits
 import ./mistakes
+import ./overlaps
 import ./plans { Plan }
 import ./reports
 import ./rollouts { Rollout }
@@ -54,7 +55,7 @@ fn read_plan(file: cli.File) -> Plan {
       io.Error(error) => Failure.bad_input("{error.unquoted()}")
       json.Error(error) => Failure.bad_input("{file}: {error}")
       mistakes.Mistake(mistake) => Failure.bad_input("{file}: {mistake.message()}")
-      plans.Overlap(overlap) => Failure.refused([overlap.message()])
+      overlaps.Overlap(overlap) => Failure.refused([overlap.message()])
     }
   }
 }
@@ -168,7 +169,7 @@ fn main() -> u8 {
   claim (result == 1)
     == (rollouts.apply failed _
       or edits.check failed edits.Breaches(_)
-      or (Plan.new failed plans.Overlap(_) and read_plan_in_use never failed))
+      or (Plan.new failed overlaps.Overlap(_) and read_plan_in_use never failed))
   claim if read_plan_in_use failed _ or edits.check failed edits.MissingStage(_) { result == 2 }
 
   options = cli.read<Options>("betagroups", reject_repeats: true) catch e { return cli.report(e) }

@@ -4,6 +4,7 @@ part proofs/plans, proofs/carries
 import json
 import ./drafts { Draft, Stages, Trial }
 import ./mistakes { Mistake }
+import ./overlaps { Overlap }
 import ./places { ExclusiveSet, Name, Place, place_of }
 import ./seats { Carried }
 import ./slots { Percent, Slot, Span }
@@ -22,23 +23,10 @@ pub type Plan {
   claim every at, trial in @trials { @places[at] == place_of(trial.name, @exclusive) }
   claim places.is_each_in_one_set(@exclusive)
   claim every set in @exclusive { set.lists_each_once() }
-  claim are_rivals_apart(@trials, @places, @stages.size)
+  claim overlaps.are_rivals_apart(@trials, @places, @stages.size)
   claim every at, ring in @carried {
     seats.fit_one_ring(ring) and is_carried_on_ring(ring, at, @trials, @places)
   }
-
-spec fn are_rivals_apart(trials: [Trial], trial_places: [Place], stage_count: Size) -> Bool {
-  every a in 0..trials.size {
-    every b in 0..trials.size {
-      if a != b and trial_places[a].is_in_set_with(trial_places[b]) {
-        every stage in 0..stage_count {
-          not trials[a].span(trial_places[a], stage)
-            .overlaps(trials[b].span(trial_places[b], stage))
-        }
-      }
-    }
-  }
-}
 
 // Whether these are just the carries of the trial and of the others in its set.
 spec fn is_carried_on_ring(
@@ -68,55 +56,14 @@ spec fn is_carry(carried: Carried, trials: [Trial], trial_places: [Place]) -> Bo
     and carried.span.first == trial_places[carried.trial].first
 }
 
-// Two exclusive trials that would fill the same slot.
-pub data Overlap { stage: Text, first: Text, second: Text }
-
-// Whether a set would give some slot to both of these trials.
-spec fn would_share_a_slot(sets: [ExclusiveSet], a: Trial, b: Trial, stage: Int) -> Bool {
-  0 <= stage < min(a.percents.size, b.percents.size) and any set in sets {
-    any slot: Slot {
-      set.gives(a.name, a.percents[stage], slot) and set.gives(b.name, b.percents[stage], slot)
-    }
-  }
-}
-
-spec fn has_overlap(draft: Draft, overlap: Overlap) -> Bool {
-  any a, first in draft.trials {
-    any b, second in draft.trials {
-      any stage, name in draft.stages {
-        a != b
-          and overlap.stage == name
-          and overlap.first == first.name
-          and overlap.second == second.name
-          and would_share_a_slot(draft.exclusive, first, second, stage)
-      }
-    }
-  }
-}
-
-spec fn has_no_overlap(draft: Draft) -> Bool {
-  every a, first in draft.trials {
-    every b, second in draft.trials {
-      every stage in 0..draft.stages.size {
-        a == b or not would_share_a_slot(draft.exclusive, first, second, stage)
-      }
-    }
-  }
-}
-
-pub fn Overlap.message(self) -> Text {
-  "at the stage {@stage}, {@first} and {@second} are exclusive but would share slots: a trial can "
-    + "only outgrow its weight into unclaimed slots, or those of trials that are at 0%"
-}
-
 pub fn parse(source: [u8]) -> Plan { Plan(json.decode_strict<Draft>(source)) }
 
 pub fn Plan.new(draft: Draft) -> Plan {
   // **Every valid plan is accepted,** and no other.
-  claim succeeds == (mistakes.has_no_mistake(draft) and has_no_overlap(draft))
+  claim succeeds == (mistakes.has_no_mistake(draft) and overlaps.has_no_overlap(draft))
 
   // **The overlap that a refusal names is real.**
-  claim if fails Overlap(overlap) { has_overlap(draft, overlap) }
+  claim if fails Overlap(overlap) { overlaps.has_overlap(draft, overlap) }
 
   // **A mistake is reported just when there is one,** and it's one that the draft has.
   claim (fails Mistake(_)) == not mistakes.has_no_mistake(draft)
@@ -130,8 +77,7 @@ pub fn Plan.new(draft: Draft) -> Plan {
 
   mistakes.check(draft)
   trial_places = draft.trials.map(trial => place_of(trial.name, draft.exclusive))
-  proof rivals_are_apart_unless_they_overlap(draft, trial_places)
-  check_overlaps(draft, trial_places)
+  overlaps.check(draft, trial_places)
   carried = carried_by_ring(draft, trial_places)
   Plan {
     stages: draft.stages,
@@ -139,52 +85,6 @@ pub fn Plan.new(draft: Draft) -> Plan {
     exclusive: draft.exclusive,
     places: trial_places,
     carried,
-  }
-}
-
-// **A plan that keeps each trial within its weight has no overlap.**
-pub proof fn trials_within_their_weights_never_overlap(draft: Draft) {
-  require mistakes.has_valid_trials(draft)
-  require every set in draft.exclusive {
-    every share in set.trials {
-      every trial in draft.trials {
-        if trial.name == share.name {
-          every percent in trial.percents { percent <= share.weight }
-        }
-      }
-    }
-  }
-
-  claim has_no_overlap(draft)
-
-  // A trial's share ends before any later one starts, and none wraps round the ring.
-  prove every set in draft.exclusive {
-    every a, share in set.trials {
-      every b in a + 1..=set.trials.size {
-        0 <= set.weight_before(a)
-          and set.weight_before(a) + share.weight <= set.weight_before(b) <= 100
-      }
-    }
-  }
-}
-
-fn check_overlaps(draft: Draft, trial_places: [Place]) {
-  require trial_places.size == draft.trials.size
-  proved require mistakes.has_every_percent(draft.trials, draft.stages)
-  proved require drafts.is_placed(draft, trial_places)
-  claim succeeds == are_rivals_apart(draft.trials, trial_places, draft.stages.size)
-  claim if fails overlap { has_overlap(draft, overlap) }
-
-  for a, first in draft.trials {
-    for b, second in draft.trials {
-      if a == b or not trial_places[a].is_in_set_with(trial_places[b]) { continue }
-      for stage, name in draft.stages {
-        if first.span(trial_places[a], stage).overlaps(second.span(trial_places[b], stage)) {
-          proof spans_meet_as_the_weights_say(draft.exclusive, first, second, stage)
-          fail Overlap { stage: name, first: first.name, second: second.name }
-        }
-      }
-    }
   }
 }
 
