@@ -1,5 +1,6 @@
 // Checks an edited plan against the plan in use, at the stage that testers have reached. A pair of
 // positions holds one in the plan in use, and then one in the edited plan.
+import ./plan_pairs
 import ./plans { Plan }
 import ./slots { Percent, Slot, Span }
 
@@ -118,7 +119,7 @@ fn is_reshuffled(in_use: Plan, edited: Plan, trial: (Size, Size), stage: (Size, 
     == (1 <= in_use.trials[trial.0].percents[stage.0] <= 99
       and 1 <= edited.trials[trial.1].percents[stage.1] <= 99
       and (in_use.ring_of(trial.0) != edited.ring_of(trial.1)
-        or not plans.has_same_carries(in_use, edited, trial)
+        or not plan_pairs.has_same_carries(in_use, edited, trial)
         or ((any slot: Slot {
           in_use.fills(slot, trial.0, stage.0) and not edited.fills(slot, trial.1, stage.1)
         })
@@ -140,7 +141,7 @@ fn is_reshuffled(in_use: Plan, edited: Plan, trial: (Size, Size), stage: (Size, 
 // Whether some trial on the ring carries a slot there in one plan, and doesn't in the other.
 fn loses_a_carry(from: Plan, to: Plan, trial: (Size, Size)) -> Bool {
   require trial.0 < from.trials.size and trial.1 < to.trials.size
-  claim result == not plans.keeps_carries(from, to, trial)
+  claim result == not plan_pairs.keeps_carries(from, to, trial)
 
   for carried in from.carried_on_ring(trial.0) {
     if not is_still_carried(from.trials[carried.trial].name, carried.span, to, trial.1) {
@@ -186,8 +187,8 @@ pub proof fn editing_percentages_is_accepted(in_use: Plan, edited: Plan, stage: 
   prove every trial in 0..in_use.trials.size {
     first_breach(in_use, edited, trial, stage) is none
   } by {
-    plans.the_same_carries_are_kept(in_use, edited, trial)
-    plans.the_same_carries_are_kept(edited, in_use, trial)
+    plan_pairs.the_same_carries_are_kept(in_use, edited, trial)
+    plan_pairs.the_same_carries_are_kept(edited, in_use, trial)
   }
 }
 
@@ -215,7 +216,7 @@ pub proof fn the_slots_follow_the_percentage(
 
   claim if 1 <= from.size <= 99 and 1 <= to.size <= 99 {
     in_use.ring_of(trial.0) == edited.ring_of(trial.1)
-      and plans.has_same_carries(in_use, edited, trial)
+      and plan_pairs.has_same_carries(in_use, edited, trial)
   }
 
   // So one span is empty or full, or they're on one ring and the larger covers the smaller.

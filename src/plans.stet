@@ -236,28 +236,6 @@ pub spec fn Plan.carries(self, slot: Slot, trial: Size) -> Bool {
   }
 }
 
-// Whether each slot that's carried on a trial's ring in one plan is carried on a trial's ring in
-// another, by a trial of the same name.
-pub spec fn keeps_carries(from: Plan, to: Plan, trial: (Size, Size)) -> Bool {
-  require trial.0 < from.trials.size and trial.1 < to.trials.size
-
-  every a, carrier in from.trials {
-    every slot: Slot {
-      if from.shares_a_ring(trial.0, a) and from.carries(slot, a) {
-        any b, other in to.trials {
-          other.name == carrier.name and to.shares_a_ring(trial.1, b) and to.carries(slot, b)
-        }
-      }
-    }
-  }
-}
-
-pub spec fn has_same_carries(before: Plan, after: Plan, trial: (Size, Size)) -> Bool {
-  require trial.0 < before.trials.size and trial.1 < after.trials.size
-
-  keeps_carries(before, after, trial) and keeps_carries(after, before, (trial.1, trial.0))
-}
-
 // The slots that trials carry on this trial's ring, in rising order.
 pub fn Plan.carried_on_ring(self, trial: Size) -> [Carried] {
   require trial < @trials.size
@@ -318,46 +296,4 @@ pub fn Plan.selects(self, checksum: i32, trial: Size, stage: Size) -> Bool {
   }
 
   @trials[trial].span(place, stage).has(slots.slot_of(checksum, place.seed))
-}
-
-// Whether this is the same trial in two plans, or in one plan twice, in the same place, with the
-// same carries on its ring and a percentage that's no lower in the second. Anything else may
-// differ. Each pair holds a position in `before` and one in `after`.
-pub spec fn is_raised(before: Plan, after: Plan, trial: (Size, Size), stage: (Size, Size)) -> Bool {
-  trial.0 < before.trials.size
-    and stage.0 < before.stages.size
-    and trial.1 < after.trials.size
-    and stage.1 < after.stages.size
-    and before.trials[trial.0].name == after.trials[trial.1].name
-    and places.stays_in_place(before.trials[trial.0].name, before.exclusive, after.exclusive)
-    and has_same_carries(before, after, trial)
-    and before.trials[trial.0].percents[stage.0] <= after.trials[trial.1].percents[stage.1]
-}
-
-// A raised trial keeps its ring and its first slot.
-pub proof fn raising_keeps_the_place(
-  before: Plan,
-  after: Plan,
-  trial: (Size, Size),
-  stage: (Size, Size),
-) {
-  require is_raised(before, after, trial, stage)
-
-  claim before.ring_of(trial.0) == after.ring_of(trial.1)
-  claim before.span_of(trial.0, stage.0).first == after.span_of(trial.1, stage.1).first
-
-  spec name = before.trials[trial.0].name
-  prove every ring: Name {
-    every first: Int {
-      if places.starts_at(name, before.exclusive, ring, first)
-          and places.starts_at(name, after.exclusive, ring, first) {
-        before.places[trial.0].ring == after.places[trial.1].ring
-          and before.places[trial.0].first == after.places[trial.1].first
-      }
-    }
-  } by {
-    // In each plan, the ring and the first slot settle the place.
-    a_start_gives_the_place(before, trial.0, ring, first)
-    a_start_gives_the_place(after, trial.1, ring, first)
-  }
 }

@@ -6,6 +6,7 @@ import ./drafts { Trial }
 import ./edits
 import ./legacy { Legacy }
 import ./places { ExclusiveSet }
+import ./plan_pairs
 import ./plans { Plan }
 import ./seats { Carried, Carry }
 import ./slots { Slot }
@@ -461,7 +462,7 @@ pub proof fn raising_takes_nothing_away(
   trial: (Size, Size),
   stage: (Size, Size),
 ) {
-  require plans.is_raised(before.plan, after.plan, trial, stage)
+  require plan_pairs.is_raised(before.plan, after.plan, trial, stage)
   require tester.0 < before.testers.size and tester.1 < after.testers.size
   require before.testers[tester.0] == after.testers[tester.1]
   require before.go.checksums[tester.0] == after.go.checksums[tester.1]
@@ -478,7 +479,7 @@ pub proof fn raising_takes_nothing_away(
     was_in == is_in
   }
 
-  plans.raising_keeps_the_place(before.plan, after.plan, trial, stage)
+  plan_pairs.raising_keeps_the_place(before.plan, after.plan, trial, stage)
   the_seat_stays(before, after, tester, trial)
 }
 

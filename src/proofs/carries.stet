@@ -196,14 +196,3 @@ pub proof fn a_name_has_one_trial(plan: Plan) {
     }
   }
 }
-
-pub proof fn the_same_carries_are_kept(from: Plan, to: Plan, trial: Size) {
-  require from.exclusive == to.exclusive
-    and from.trials.size == to.trials.size
-    and trial < from.trials.size
-  require every at, other in from.trials {
-    to.trials[at].name == other.name and to.trials[at].carry == other.carry
-  }
-
-  claim keeps_carries(from, to, (trial, trial))
-}

@@ -1,10 +1,10 @@
 // Lemmas that tie the code's places and spans to the weights in a plan.
 part of plans
 
-proof fn a_start_gives_the_place(plan: Plan, trial: Size, ring: Name, first: Int) {
-  require trial < plan.trials.size
+pub proof fn a_start_gives_the_place(plan: Plan, trial: Size, stage: Size, ring: Name, first: Int) {
+  require trial < plan.trials.size and stage < plan.stages.size
 
   claim if places.starts_at(plan.trials[trial].name, plan.exclusive, ring, first) {
-    plan.places[trial].ring == ring and plan.places[trial].first == first
+    plan.ring_of(trial) == ring and plan.span_of(trial, stage).first == first
   }
 }

@@ -81,7 +81,7 @@ proof fn the_seat_stays(
   require before.testers[tester.0] == after.testers[tester.1]
   require before.go.checksums[tester.0] == after.go.checksums[tester.1]
   require before.plan.ring_of(trial.0) == after.plan.ring_of(trial.1)
-  require plans.has_same_carries(before.plan, after.plan, trial)
+  require plan_pairs.has_same_carries(before.plan, after.plan, trial)
   require had_the_same_carriers(before, after, tester, trial)
 
   claim before.seat(tester.0, trial.0) == after.seat(tester.1, trial.1)
