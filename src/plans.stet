@@ -1,4 +1,4 @@
-// A rollout plan: its stages, its trials, and the slots that each trial fills at each stage.
+// A rollout plan that has been checked, and the slots that each of its trials fills and carries.
 part proofs/plans
 
 import json
@@ -61,45 +61,6 @@ pub fn Plan.new(draft: Draft) -> Plan {
   }
 }
 
-pub fn Plan.are_exclusive(self, a: Size, b: Size) -> Bool {
-  require a < @trials.size and b < @trials.size
-  claim result
-    == (a != b
-      and any set in @exclusive { set.lists(@trials[a].name) and set.lists(@trials[b].name) })
-
-  a != b and @places[a].is_in_set_with(@places[b])
-}
-
-// Whether some stage has both trials above 0%.
-pub spec fn Plan.runs_both_at_once(self, a: Size, b: Size) -> Bool {
-  require a < @trials.size and b < @trials.size
-
-  any stage in 0..@stages.size { @runs_both(a, b, stage) }
-}
-
-pub spec fn Plan.runs_both(self, a: Size, b: Size, stage: Size) -> Bool {
-  require a < @trials.size and b < @trials.size and stage < @stages.size
-
-  @trials[a].percents[stage] > 0 and @trials[b].percents[stage] > 0
-}
-
-// The first stage at which both trials are above 0%.
-pub fn Plan.first_stage_with_both(self, a: Size, b: Size) -> Size? {
-  require a < @trials.size and b < @trials.size
-  claim (result is not none) == @runs_both_at_once(a, b)
-  claim if result is some(first) {
-    first < @stages.size
-      and @runs_both(a, b, first)
-      and every earlier in 0..first { not @runs_both(a, b, earlier) }
-  }
-
-  for stage in 0..@stages.size {
-    if @trials[a].percents[stage] > 0 and @trials[b].percents[stage] > 0 { return stage }
-  }
-
-  none
-}
-
 // The name of the trial's ring.
 pub fn Plan.ring_of(self, trial: Size) -> Str {
   require trial < @trials.size
@@ -111,6 +72,13 @@ pub fn Plan.ring_of(self, trial: Size) -> Str {
   }
 
   @places[trial].ring
+}
+
+pub fn Plan.usual_slot(self, checksum: i32, trial: Size) -> Slot {
+  require trial < @trials.size
+  claim result == slots.slot_of(checksum, slots.seed_for(@ring_of(trial)))
+
+  slots.slot_of(checksum, @places[trial].seed)
 }
 
 // Whether the plan, as it's written, gives this slot of the trial's ring to the trial.
@@ -145,10 +113,71 @@ pub fn Plan.span_of(self, trial: Size, stage: Size) -> Span {
   @trials[trial].span(@places[trial], stage)
 }
 
+// Whether the trial fills the usual slot of a tester with this checksum.
+pub fn Plan.selects(self, checksum: i32, trial: Size, stage: Size) -> Bool {
+  require trial < @trials.size and stage < @stages.size
+
+  // **A trial at N% picks the testers in N slots.** By itself, it has the first N on the ring of
+  // its own name. In a set, it has N on the set's ring, after the weights that are listed before
+  // it.
+  spec name = @trials[trial].name
+  spec percent = @trials[trial].percents[stage]
+  claim if not any set in @exclusive { set.lists(name) } {
+    result == (slots.slot_of(checksum, slots.seed_for(name)) < percent)
+  }
+
+  claim every set in @exclusive {
+    if set.lists(name) {
+      result == set.gives(name, percent, slots.slot_of(checksum, slots.seed_for(set.name)))
+    }
+  }
+
+  @span_of(trial, stage).has(@usual_slot(checksum, trial))
+}
+
+pub fn Plan.are_exclusive(self, a: Size, b: Size) -> Bool {
+  require a < @trials.size and b < @trials.size
+  claim result
+    == (a != b
+      and any set in @exclusive { set.lists(@trials[a].name) and set.lists(@trials[b].name) })
+
+  a != b and @places[a].is_in_set_with(@places[b])
+}
+
 pub spec fn Plan.shares_a_ring(self, a: Size, b: Size) -> Bool {
   require a < @trials.size and b < @trials.size
 
   a == b or any set in @exclusive { set.lists(@trials[a].name) and set.lists(@trials[b].name) }
+}
+
+pub spec fn Plan.runs_both(self, a: Size, b: Size, stage: Size) -> Bool {
+  require a < @trials.size and b < @trials.size and stage < @stages.size
+
+  @trials[a].percents[stage] > 0 and @trials[b].percents[stage] > 0
+}
+
+// Whether some stage has both trials above 0%.
+pub spec fn Plan.runs_both_at_once(self, a: Size, b: Size) -> Bool {
+  require a < @trials.size and b < @trials.size
+
+  any stage in 0..@stages.size { @runs_both(a, b, stage) }
+}
+
+// The first stage at which both trials are above 0%.
+pub fn Plan.first_stage_with_both(self, a: Size, b: Size) -> Size? {
+  require a < @trials.size and b < @trials.size
+  claim (result is not none) == @runs_both_at_once(a, b)
+  claim if result is some(first) {
+    first < @stages.size
+      and @runs_both(a, b, first)
+      and every earlier in 0..first { not @runs_both(a, b, earlier) }
+  }
+
+  for stage in 0..@stages.size {
+    if @trials[a].percents[stage] > 0 and @trials[b].percents[stage] > 0 { return stage }
+  }
+
+  none
 }
 
 pub spec fn Plan.has_a_carry_on_ring(self, trial: Size) -> Bool {
@@ -190,44 +219,4 @@ pub fn Plan.carried_on_ring(self, trial: Size) -> [Carried] {
   }
 
   @carried[trial]
-}
-
-pub fn Plan.usual_slot(self, checksum: i32, trial: Size) -> Slot {
-  require trial < @trials.size
-  claim result == slots.slot_of(checksum, slots.seed_for(@ring_of(trial)))
-
-  slots.slot_of(checksum, @places[trial].seed)
-}
-
-// Whether the trial fills the usual slot of a tester with this checksum.
-pub fn Plan.selects(self, checksum: i32, trial: Size, stage: Size) -> Bool {
-  require trial < @trials.size and stage < @stages.size
-
-  // **A trial at N% picks the testers in N slots.** By itself, it has the first N on the ring of
-  // its own name. In a set, it has N on the set's ring, after the weights that are listed before
-  // it.
-  spec name = @trials[trial].name
-  spec percent = @trials[trial].percents[stage]
-  claim if not any set in @exclusive { set.lists(name) } {
-    result == (slots.slot_of(checksum, slots.seed_for(name)) < percent)
-  }
-
-  claim every set in @exclusive {
-    if set.lists(name) {
-      result == set.gives(name, percent, slots.slot_of(checksum, slots.seed_for(set.name)))
-    }
-  }
-
-  place = @places[trial]
-  if place.set is some(position) {
-    proof places.a_place_follows_the_weights(
-      name,
-      @exclusive,
-      position,
-      percent,
-      slots.slot_of(checksum, place.seed),
-    )
-  }
-
-  @trials[trial].span(place, stage).has(slots.slot_of(checksum, place.seed))
 }
