@@ -8,8 +8,8 @@ fn had_before(rollout: Rollout, tester: Size, trial: Size, stage: Size) -> Bool 
 }
 
 pub fn change(rollout: Rollout, tester: Size, trial: Size, stage: Size) -> Change? {
-  require tester < rollout.testers.size
-  require trial < rollout.plan.trials.size and stage < rollout.plan.stages.size
+  require tester < rollout.testers().size
+  require trial < rollout.plan().trials.size and stage < rollout.plan().stages.size
   claim never panics
 
   // **A change is reported just when it happens,** and in the right direction.
@@ -24,9 +24,9 @@ pub fn change(rollout: Rollout, tester: Size, trial: Size, stage: Size) -> Chang
   claim (result == :leaves) == (was_in and not is_in)
 
   // What must never happen, whatever the rule above says.
-  claim if rollout.testers[tester].status == :protected { result is none }
-  claim if rollout.testers[tester].status == :staff {
-    if rollout.plan.trials[trial].percents[stage] == 0 {
+  claim if rollout.testers()[tester].status == :protected { result is none }
+  claim if rollout.testers()[tester].status == :staff {
+    if rollout.plan().trials[trial].percents[stage] == 0 {
       result != :joins
     } else {
       result != :leaves
@@ -34,7 +34,7 @@ pub fn change(rollout: Rollout, tester: Size, trial: Size, stage: Size) -> Chang
   }
 
   claim if result == :leaves and stage > 0 {
-    rollout.plan.trials[trial].percents[stage] < rollout.plan.trials[trial].percents[stage - 1]
+    rollout.plan().trials[trial].percents[stage] < rollout.plan().trials[trial].percents[stage - 1]
   }
 
   match (had_before(rollout, tester, trial, stage), rollout.has(tester, trial, stage)) {
@@ -49,10 +49,10 @@ pub fn change(rollout: Rollout, tester: Size, trial: Size, stage: Size) -> Chang
 pub data Tally { members: Int, joined: Int, left: Int, exceptions: Int }
 
 pub fn tally(rollout: Rollout, trial: Size, stage: Size) -> Tally {
-  require trial < rollout.plan.trials.size and stage < rollout.plan.stages.size
+  require trial < rollout.plan().trials.size and stage < rollout.plan().stages.size
 
   // **Each figure counts just the testers that it's about.**
-  spec testers = range_list(0, rollout.testers.size)
+  spec testers = range_list(0, rollout.testers().size)
   claim result.members == testers.count(tester => rollout.has(tester, trial, stage))
   claim result.joined == testers.count(tester => change(rollout, tester, trial, stage) == :joins)
   claim result.left == testers.count(tester => change(rollout, tester, trial, stage) == :leaves)
@@ -78,38 +78,38 @@ pub fn tally(rollout: Rollout, trial: Size, stage: Size) -> Tally {
 }
 
 pub fn old_size(rollout: Rollout, trial: Size) -> Int {
-  require trial < rollout.plan.trials.size
-  claim result == range_list(0, rollout.testers.size).count(tester => rollout.had(tester, trial))
+  require trial < rollout.plan().trials.size
+  claim result == range_list(0, rollout.testers().size).count(tester => rollout.had(tester, trial))
 
   count_testers(rollout, tester => rollout.had(tester, trial))
 }
 
 pub fn count_seated(rollout: Rollout, trial: Size) -> Int {
-  require trial < rollout.plan.trials.size
+  require trial < rollout.plan().trials.size
   claim result
-    == range_list(0, rollout.testers.size).count(tester => rollout.is_seated(tester, trial))
+    == range_list(0, rollout.testers().size).count(tester => rollout.is_seated(tester, trial))
 
   count_testers(rollout, tester => rollout.is_seated(tester, trial))
 }
 
 // How many testers join or leave at least one trial at this stage.
 pub fn count_changed(rollout: Rollout, stage: Size) -> Int {
-  require stage < rollout.plan.stages.size
+  require stage < rollout.plan().stages.size
 
   // **A tester is counted once, however many of their trials change.**
   claim result
-    == range_list(0, rollout.testers.size).count(tester => changes_groups(rollout, tester, stage))
+    == range_list(0, rollout.testers().size).count(tester => changes_groups(rollout, tester, stage))
 
   count_testers(rollout, tester => changes_groups(rollout, tester, stage))
 }
 
 fn changes_groups(rollout: Rollout, tester: Size, stage: Size) -> Bool {
-  require tester < rollout.testers.size and stage < rollout.plan.stages.size
-  claim result == any trial in 0..rollout.plan.trials.size {
+  require tester < rollout.testers().size and stage < rollout.plan().stages.size
+  claim result == any trial in 0..rollout.plan().trials.size {
     change(rollout, tester, trial, stage) is not none
   }
 
-  for trial in 0..rollout.plan.trials.size {
+  for trial in 0..rollout.plan().trials.size {
     if change(rollout, tester, trial, stage) is not none { return true }
   }
 
@@ -117,10 +117,10 @@ fn changes_groups(rollout: Rollout, tester: Size, stage: Size) -> Bool {
 }
 
 fn count_testers(rollout: Rollout, matches: fn(Size) -> Bool) -> Int {
-  claim result == range_list(0, rollout.testers.size).count(tester => matches(tester))
+  claim result == range_list(0, rollout.testers().size).count(tester => matches(tester))
 
   var count = 0
-  for tester in 0..rollout.testers.size {
+  for tester in 0..rollout.testers().size {
     invariant count == range_list(0, tester).count(earlier => matches(earlier))
 
     if matches(tester) { count += 1 }

@@ -113,7 +113,7 @@ fn write_report(files: Files, report: fn(Rollout, fn([u8]) fails io.Error) fails
       any edits.check(in_use, edited, stage) returned _ {
         files.stage == stage
           and (any read_plan_in_use(source, _) returned plan { source == file and plan == in_use })
-          and any rollouts.apply returned applied { applied.plan == edited }
+          and any rollouts.apply returned applied { applied.plan() == edited }
       }
     }
   }
@@ -128,7 +128,7 @@ fn write_report(files: Files, report: fn(Rollout, fn([u8]) fails io.Error) fails
   }
 
   rollout = read_rollout(files)
-  check_edit(files, rollout.plan)
+  check_edit(files, rollout.plan())
   {
     if overwrites_an_input(files) { fail Failure.bad_input("--out names one of the inputs") }
     io.save_or_print(files.out?.path(), add => report(rollout, add))

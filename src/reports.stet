@@ -8,12 +8,12 @@ import ./testers { Status }
 
 pub fn compare(rollout: Rollout, add: fn([u8]) fails io.Error) {
   add("{headcount(rollout)}\n\n{size_table(rollout)}\n{stage_table(rollout)}")
-  if rollout.plan.trials.any(trial => trial.carry is not none) { add("\n{carry_table(rollout)}") }
+  if rollout.plan().trials.any(trial => trial.carry is not none) { add("\n{carry_table(rollout)}") }
 }
 
 fn headcount(rollout: Rollout) -> Text {
   counts = Status.all.filter_map(status => {
-    count = rollout.testers.count(tester => tester.status == status)
+    count = rollout.testers().count(tester => tester.status == status)
     if status == :staff and count == 0 { none } else { "{count} {status.name}" }
   })
 
@@ -22,11 +22,11 @@ fn headcount(rollout: Rollout) -> Text {
 
 fn size_table(rollout: Rollout) -> Text {
   // The old module never saw the new testers, so its shares leave them out.
-  old_total = rollout.testers.count(tester => tester.status != :new)
+  old_total = rollout.testers().count(tester => tester.status != :new)
   var rows: List<List<Text>> = [
     ["trial", "stage", "planned", "actual", "members", "joined", "left", "exceptions"],
   ]
-  for trial, details in rollout.plan.trials {
+  for trial, details in rollout.plan().trials {
     old_size = comparison.old_size(rollout, trial)
     rows.push([
       details.name,
@@ -35,13 +35,13 @@ fn size_table(rollout: Rollout) -> Text {
       share(old_size, old_total),
       "{old_size}",
     ])
-    for stage, stage_name in rollout.plan.stages {
+    for stage, stage_name in rollout.plan().stages {
       tally = comparison.tally(rollout, trial, stage)
       rows.push([
         details.name,
         stage_name,
         "{details.percents[stage]}%",
-        share(tally.members, rollout.testers.size),
+        share(tally.members, rollout.testers().size),
         "{tally.members}",
         "{tally.joined}",
         "{tally.left}",
@@ -55,7 +55,7 @@ fn size_table(rollout: Rollout) -> Text {
 
 fn stage_table(rollout: Rollout) -> Text {
   var rows: List<List<Text>> = [["stage", "testers who change groups"]]
-  for stage, name in rollout.plan.stages {
+  for stage, name in rollout.plan().stages {
     rows.push([name, "{comparison.count_changed(rollout, stage)}"])
   }
 
@@ -63,9 +63,9 @@ fn stage_table(rollout: Rollout) -> Text {
 }
 
 fn carry_table(rollout: Rollout) -> Text {
-  existing = rollout.testers.count(tester => tester.status == :existing)
+  existing = rollout.testers().count(tester => tester.status == :existing)
   var rows: List<List<Text>> = [["trial", "carry", "seated"]]
-  for trial, details in rollout.plan.trials {
+  for trial, details in rollout.plan().trials {
     carry = details.carry else continue
     rows.push([details.name, "{carry}%", share(comparison.count_seated(rollout, trial), existing)])
   }
@@ -110,9 +110,9 @@ fn write_csv(
   var writer = csv.Writer.for_programs(',', line_ending: :lf)
   writer.write_row(["stage", "trial", "tester"] + extra_columns)
   add(writer.take_text())
-  for stage, stage_name in rollout.plan.stages {
-    for trial, details in rollout.plan.trials {
-      for tester, person in rollout.testers {
+  for stage, stage_name in rollout.plan().stages {
+    for trial, details in rollout.plan().trials {
+      for tester, person in rollout.testers() {
         cells = extra_cells(tester, trial, stage) else continue
         writer.write_row([stage_name, details.name, person.id] + cells)
         add(writer.take_text())

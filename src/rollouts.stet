@@ -2,9 +2,9 @@
 // Testers, trials and stages are named by their positions.
 part proofs/rollouts
 
+import ./baselines { Baseline }
 import ./drafts { Trial }
 import ./edits
-import ./legacy { Legacy }
 import ./places { ExclusiveSet }
 import ./plan_pairs
 import ./plans { Plan }
@@ -12,88 +12,69 @@ import ./seats { Carried, Carry }
 import ./slots { Slot }
 import ./testers { Tester }
 
-// What the Go module says. Both have an item for each tester, and `answers` has that for each
-// trial.
-data OldModule { checksums: List<i32>, answers: List<List<Bool>> }
-
 pub type Rollout {
-  pub readonly plan: Plan,
-  pub readonly testers: List<Tester>,
-  go: OldModule,
-  seats: List<List<Slot>>,  // for each trial, every tester's seat, or none if its ring has no carry
-}
-  claim is_complete(@go, @plan, @testers)
-  claim has_no_conflict(@plan, @testers, @go)
-  claim @seats.size == @plan.trials.size
-  claim every trial, kept in @seats { are_seats(kept, @plan, @testers, @go, trial) }
+  baseline: Baseline,
 
-fn is_complete(go: OldModule, plan: Plan, people: [Tester]) -> Bool {
-  go.checksums.size == people.size
-    and go.answers.size == plan.trials.size
-    and go.answers.all(answers => answers.size == people.size)
+  // For each trial, every tester's seat. That list is empty if the trial's ring has no carry.
+  seats: List<List<Slot>>,
 }
+  claim has_no_conflict(@baseline)
+  claim @seats.size == @baseline.plan.trials.size
+  claim every trial, kept in @seats { are_seats(kept, @baseline, trial) }
 
-spec fn has_no_conflict(plan: Plan, people: [Tester], go: OldModule) -> Bool {
-  every a in 0..plan.trials.size {
-    every b in 0..plan.trials.size {
-      if a < b and plan.are_exclusive(a, b) {
-        every tester, person in people {
-          not (person.status == :protected and go.answers[a][tester] and go.answers[b][tester])
-            and not (person.status == :staff and plan.runs_both_at_once(a, b))
+pub fn Rollout.plan(self) -> read Plan { @baseline.plan }
+pub fn Rollout.testers(self) -> [Tester] { @baseline.testers }
+
+spec fn has_no_conflict(baseline: Baseline) -> Bool {
+  every a in 0..baseline.plan.trials.size {
+    every b in 0..baseline.plan.trials.size {
+      if a < b and baseline.plan.are_exclusive(a, b) {
+        every tester, person in baseline.testers {
+          not (person.status == :protected
+              and baseline.answers[a][tester]
+              and baseline.answers[b][tester])
+            and not (person.status == :staff and baseline.plan.runs_both_at_once(a, b))
         }
       }
     }
   }
 }
 
-spec fn are_seats(kept: [Slot], plan: Plan, people: [Tester], go: OldModule, trial: Size) -> Bool {
-  require is_complete(go, plan, people) and trial < plan.trials.size
+spec fn are_seats(kept: [Slot], baseline: Baseline, trial: Size) -> Bool {
+  require trial < baseline.plan.trials.size
 
-  if not plan.has_a_carry_on_ring(trial) { return kept.is_empty() }
-  kept.size == people.size
-    and every tester, seat in kept { is_seat(seat, plan, people, go, tester, trial) }
+  if not baseline.plan.has_a_carry_on_ring(trial) { return kept.is_empty() }
+  kept.size == baseline.testers.size
+    and every tester, seat in kept { is_seat(seat, baseline, tester, trial) }
 }
 
 // Whether the tester sits in this slot of the trial's ring.
-spec fn is_seat(
-  seat: Slot,
-  plan: Plan,
-  people: [Tester],
-  go: OldModule,
-  tester: Size,
-  trial: Size,
-) -> Bool {
-  require is_complete(go, plan, people) and tester < people.size and trial < plan.trials.size
+spec fn is_seat(seat: Slot, baseline: Baseline, tester: Size, trial: Size) -> Bool {
+  require tester < baseline.testers.size and trial < baseline.plan.trials.size
 
-  usual = slots.slot_of(go.checksums[tester], slots.seed_for(plan.ring_of(trial)))
-  if people[tester].status != :existing { return seat == usual }
+  usual = slots.slot_of(baseline.checksums[tester], slots.seed_for(baseline.plan.ring_of(trial)))
+  if baseline.testers[tester].status != :existing { return seat == usual }
   seats.is_picked(
     seat,
     usual,
-    range_list(0, 100).filter(slot => is_open(slot, plan, people, go, tester, trial)),
+    range_list(0, 100).filter(slot => is_open(slot, baseline, tester, trial)),
   )
 }
 
 // An existing tester's open slots are those that their old trials carry on the ring. If that makes
 // none, they're the slots that no trial carries there.
-spec fn is_open(
-  slot: Int,
-  plan: Plan,
-  people: [Tester],
-  go: OldModule,
-  tester: Size,
-  trial: Size,
-) -> Bool {
-  require is_complete(go, plan, people) and tester < people.size and trial < plan.trials.size
+spec fn is_open(slot: Int, baseline: Baseline, tester: Size, trial: Size) -> Bool {
+  require tester < baseline.testers.size and trial < baseline.plan.trials.size
 
+  plan = baseline.plan
   has_own = any at, other in plan.trials {
-    plan.shares_a_ring(trial, at) and other.carry is not none and go.answers[at][tester]
+    plan.shares_a_ring(trial, at) and other.carry is not none and baseline.answers[at][tester]
   }
 
   0 <= slot < 100
     and if has_own {
       any at in 0..plan.trials.size {
-        plan.shares_a_ring(trial, at) and plan.carries(slot, at) and go.answers[at][tester]
+        plan.shares_a_ring(trial, at) and plan.carries(slot, at) and baseline.answers[at][tester]
       }
     } else {
       not any at in 0..plan.trials.size { plan.shares_a_ring(trial, at) and plan.carries(slot, at) }
@@ -107,33 +88,25 @@ pub data Conflicts { all: List<Conflict> }
 
 // Whether these trials are exclusive, and the tester is protected and has both today, or is staff
 // and would have both at some stage.
-spec fn is_conflict(
-  plan: Plan,
-  people: [Tester],
-  go: OldModule,
-  tester: Size,
-  a: Size,
-  b: Size,
-) -> Bool {
-  require is_complete(go, plan, people)
-  require tester < people.size and a < plan.trials.size and b < plan.trials.size
+spec fn is_conflict(baseline: Baseline, tester: Size, a: Size, b: Size) -> Bool {
+  require tester < baseline.testers.size
+  require a < baseline.plan.trials.size and b < baseline.plan.trials.size
 
-  plan.are_exclusive(a, b)
-    and ((people[tester].status == :protected and go.answers[a][tester] and go.answers[b][tester])
-      or (people[tester].status == :staff and plan.runs_both_at_once(a, b)))
+  status = baseline.testers[tester].status
+  baseline.plan.are_exclusive(a, b)
+    and ((status == :protected and baseline.answers[a][tester] and baseline.answers[b][tester])
+      or (status == :staff and baseline.plan.runs_both_at_once(a, b)))
 }
 
-spec fn is_real(conflict: Conflict, plan: Plan, people: [Tester], go: OldModule) -> Bool {
-  require is_complete(go, plan, people)
-
-  any a, first in plan.trials {
-    any b, second in plan.trials {
-      any tester, person in people {
+spec fn is_real(conflict: Conflict, baseline: Baseline) -> Bool {
+  any a, first in baseline.plan.trials {
+    any b, second in baseline.plan.trials {
+      any tester, person in baseline.testers {
         conflict.names(person, first, second)
-          and is_conflict(plan, people, go, tester, a, b)
+          and is_conflict(baseline, tester, a, b)
           and conflict.stage
             == if person.status == :staff {
-              plan.first_stage_with_both(a, b).map(at => plan.stages[at])
+              baseline.plan.first_stage_with_both(a, b).map(at => baseline.plan.stages[at])
             } else {
               none
             }
@@ -142,31 +115,20 @@ spec fn is_real(conflict: Conflict, plan: Plan, people: [Tester], go: OldModule)
   }
 }
 
-spec fn leaves_none_out(
-  conflicts: [Conflict],
-  plan: Plan,
-  people: [Tester],
-  go: OldModule,
-) -> Bool {
-  require is_complete(go, plan, people)
-
-  leaves_none_out_before((plan.trials.size, 0, 0), conflicts, plan, people, go)
+spec fn leaves_none_out(conflicts: [Conflict], baseline: Baseline) -> Bool {
+  leaves_none_out_before((baseline.plan.trials.size, 0, 0), conflicts, baseline)
 }
 
 // The same, as far as `end`, which holds the positions of two trials and a tester.
 spec fn leaves_none_out_before(
   end: (Int, Int, Int),
   conflicts: [Conflict],
-  plan: Plan,
-  people: [Tester],
-  go: OldModule,
+  baseline: Baseline,
 ) -> Bool {
-  require is_complete(go, plan, people)
-
-  every a, first in plan.trials {
-    every b, second in plan.trials {
-      every tester, person in people {
-        if (a, b, tester) < end and a < b and is_conflict(plan, people, go, tester, a, b) {
+  every a, first in baseline.plan.trials {
+    every b, second in baseline.plan.trials {
+      every tester, person in baseline.testers {
+        if (a, b, tester) < end and a < b and is_conflict(baseline, tester, a, b) {
           any conflict in conflicts { conflict.names(person, first, second) }
         }
       }
@@ -187,25 +149,11 @@ pub fn Conflict.message(self) -> Text {
   "{@tester} {reason}, which the plan makes exclusive"
 }
 
-spec fn is_from_go(go: OldModule, plan: Plan, people: [Tester]) -> Bool {
-  ids = people.map(tester => tester.id)
-  (any Legacy.checksums(asked) returned checksums { asked == ids and checksums == go.checksums })
-    and go.answers.size == plan.trials.size
-    and every at, trial in plan.trials {
-      any Legacy.have_feature(asked, feature, percent) returned answers {
-        asked == ids
-          and feature == trial.name
-          and percent == trial.old_percent
-          and answers == go.answers[at]
-      }
-    }
-}
-
 pub fn apply(take plan: Plan, take people: List<Tester>) -> Rollout {
   // **The old groups and the checksums are what Go answered,** for these testers and each trial's
   // old percentage.
-  claim before Rollout.new(its_plan, its_people, go) {
-    its_plan == plan and its_people == people and is_from_go(go, plan, people)
+  claim before Rollout.new(baseline) {
+    baseline.plan == plan and baseline.testers == people and baselines.is_from_go(baseline)
   }
 
   claim if succeeds {
@@ -216,78 +164,72 @@ pub fn apply(take plan: Plan, take people: List<Tester>) -> Rollout {
     any Rollout.new failed found { found == conflicts }
   }
 
-  ids = people.map(tester => tester.id)
-  answers = plan.trials.map(trial => Legacy.have_feature(ids, trial.name, trial.old_percent))
-  Rollout(plan, people, OldModule { checksums: Legacy.checksums(ids), answers })
+  Rollout(baselines.ask_go(plan, people))
 }
 
-fn Rollout.new(take plan: Plan, take people: List<Tester>, take go: OldModule) -> Rollout {
-  require is_complete(go, plan, people)
-  claim succeeds == old has_no_conflict(plan, people, go)
-  claim if succeeds {
-    result.plan == old plan and result.testers == old people and result.go == old go
-  }
+fn Rollout.new(take baseline: Baseline) -> Rollout {
+  claim succeeds == old has_no_conflict(baseline)
+  claim if succeeds { result.baseline == old baseline }
 
   // **A refusal names every conflict, and only real ones.**
-  claim if fails refusal { leaves_none_out(refusal.all, old plan, old people, old go) }
+  claim if fails refusal { leaves_none_out(refusal.all, old baseline) }
   claim if fails refusal {
-    every conflict in refusal.all { is_real(conflict, old plan, old people, old go) }
+    every conflict in refusal.all { is_real(conflict, old baseline) }
   }
 
-  conflicts = find_conflicts(plan, people, go)
+  conflicts = find_conflicts(baseline)
   if not conflicts.is_empty() { fail Conflicts { all: conflicts } }
-  all_seats = List.filled_by(plan.trials.size, trial => find_seats(plan, people, go, trial))
-  Rollout { plan, testers: people, go, seats: all_seats }
+  all_seats = List.filled_by(baseline.plan.trials.size, trial => find_seats(baseline, trial))
+  Rollout { baseline, seats: all_seats }
 }
 
 // A seat takes a step for each carry on its ring, and reports ask for it many times, so it's kept.
-fn find_seats(plan: Plan, people: [Tester], go: OldModule, trial: Size) -> List<Slot> {
-  require is_complete(go, plan, people) and trial < plan.trials.size
-  claim are_seats(result, plan, people, go, trial)
+fn find_seats(baseline: Baseline, trial: Size) -> List<Slot> {
+  require trial < baseline.plan.trials.size
+  claim are_seats(result, baseline, trial)
 
-  if plan.carried_on_ring(trial).is_empty() { return [] }
-  List.filled_by(people.size, tester => find_seat(plan, people, go, tester, trial))
+  if baseline.plan.carried_on_ring(trial).is_empty() { return [] }
+  List.filled_by(baseline.testers.size, tester => find_seat(baseline, tester, trial))
 }
 
-fn find_seat(plan: Plan, people: [Tester], go: OldModule, tester: Size, trial: Size) -> Slot {
-  proved require is_complete(go, plan, people) and tester < people.size and trial < plan.trials.size
+fn find_seat(baseline: Baseline, tester: Size, trial: Size) -> Slot {
+  proved require tester < baseline.testers.size and trial < baseline.plan.trials.size
   claim never panics
-  claim is_seat(result, plan, people, go, tester, trial)
+  claim is_seat(result, baseline, tester, trial)
 
-  usual = plan.usual_slot(go.checksums[tester], trial)
-  if people[tester].status != :existing { return usual }
-  ring = plan.carried_on_ring(trial)
-  own = ring.filter(carried => go.answers[carried.trial][tester])
-  proof the_open_slots_follow_the_plan(own, plan, people, go, tester, trial)
+  usual = baseline.plan.usual_slot(baseline.checksums[tester], trial)
+  if baseline.testers[tester].status != :existing { return usual }
+  ring = baseline.plan.carried_on_ring(trial)
+  own = ring.filter(carried => baseline.answers[carried.trial][tester])
+  proof the_open_slots_follow_the_plan(own, baseline, tester, trial)
   prove seats.fit_one_ring(own)
   seats.seat(usual, own, ring)
 }
 
-fn find_conflicts(plan: Plan, people: [Tester], go: OldModule) -> List<Conflict> {
-  require is_complete(go, plan, people)
-  claim result.is_empty() == has_no_conflict(plan, people, go)
-  claim leaves_none_out(result, plan, people, go)
-  claim every conflict in result { is_real(conflict, plan, people, go) }
+fn find_conflicts(baseline: Baseline) -> List<Conflict> {
+  claim result.is_empty() == has_no_conflict(baseline)
+  claim leaves_none_out(result, baseline)
+  claim every conflict in result { is_real(conflict, baseline) }
 
   var conflicts = List<Conflict>()
-  for a, first in plan.trials {
-    for b, second in plan.trials {
-      invariant leaves_none_out_before((a, b, 0), conflicts, plan, people, go)
+  for a, first in baseline.plan.trials {
+    for b, second in baseline.plan.trials {
+      invariant leaves_none_out_before((a, b, 0), conflicts, baseline)
 
-      if a > b or not plan.are_exclusive(a, b) { continue }
-      shared_stage = plan.first_stage_with_both(a, b)
-      for tester, person in people {
-        invariant leaves_none_out_before((a, b, tester), conflicts, plan, people, go)
+      if a > b or not baseline.plan.are_exclusive(a, b) { continue }
+      shared_stage = baseline.plan.first_stage_with_both(a, b)
+      for tester, person in baseline.testers {
+        invariant leaves_none_out_before((a, b, tester), conflicts, baseline)
 
         stage: Text? = match person.status {
-          :protected if go.answers[a][tester] and go.answers[b][tester] => none
-          :staff if shared_stage is some(at) => plan.stages[at]
+          :protected if baseline.answers[a][tester] and baseline.answers[b][tester] => none
+          :staff if shared_stage is some(at) => baseline.plan.stages[at]
           else => continue
         }
 
         conflict = Conflict { tester: person.id, first: first.name, second: second.name, stage }
-        prove is_conflict(plan, people, go, tester, a, b) and not has_no_conflict(plan, people, go)
-        prove is_real(conflict, plan, people, go)
+        prove is_conflict(baseline, tester, a, b) and not has_no_conflict(baseline)
+        prove is_real(conflict, baseline)
         conflicts.push(conflict)
       }
     }
@@ -298,95 +240,103 @@ fn find_conflicts(plan: Plan, people: [Tester], go: OldModule) -> List<Conflict>
 
 // Whether the trial is in the tester's old group.
 pub fn Rollout.had(self, tester: Size, trial: Size) -> Bool {
-  require tester < @testers.size and trial < @plan.trials.size
-  claim result == if @testers[tester].status == :new { false } else { @go.answers[trial][tester] }
+  require tester < @testers().size and trial < @plan().trials.size
+  claim result
+    == if @testers()[tester].status == :new { false } else { @baseline.answers[trial][tester] }
 
-  @testers[tester].status != :new and @go.answers[trial][tester]
+  @testers()[tester].status != :new and @baseline.answers[trial][tester]
 }
 
 // Where the tester sits on the trial's ring. No stage goes into that.
 fn Rollout.seat(self, tester: Size, trial: Size) -> Slot {
-  require tester < @testers.size and trial < @plan.trials.size
+  require tester < @testers().size and trial < @plan().trials.size
 
   // **An existing tester sits in the open slot that their usual slot picks,** and anyone else in
   // their usual slot. So does everyone, if the ring has no carry.
-  claim is_seat(result, @plan, @testers, @go, tester, trial)
-  claim if not @plan.has_a_carry_on_ring(trial) {
-    result == @plan.usual_slot(@go.checksums[tester], trial)
+  claim is_seat(result, @baseline, tester, trial)
+  claim if not @plan().has_a_carry_on_ring(trial) {
+    result == @plan().usual_slot(@baseline.checksums[tester], trial)
   }
 
-  if @seats[trial].is_empty() { return @plan.usual_slot(@go.checksums[tester], trial) }
+  if @seats[trial].is_empty() {
+    return @plan().usual_slot(@baseline.checksums[tester], trial)
+  }
+
   @seats[trial][tester]
 }
 
 // Whether this is an existing tester who sits in one of the trial's carried slots.
 pub fn Rollout.is_seated(self, tester: Size, trial: Size) -> Bool {
-  require tester < @testers.size and trial < @plan.trials.size
+  require tester < @testers().size and trial < @plan().trials.size
   claim never panics
   claim result
-    == (@testers[tester].status == :existing and @plan.carries(@seat(tester, trial), trial))
+    == (@testers()[tester].status == :existing and @plan().carries(@seat(tester, trial), trial))
 
-  if @testers[tester].status != :existing { return false }
+  if @testers()[tester].status != :existing { return false }
   seat = @seat(tester, trial)
-  @plan.carried_on_ring(trial).any(carried => carried.trial == trial and carried.span.has(seat))
+  for carried in @plan().carried_on_ring(trial) {
+    if carried.trial == trial and carried.span.has(seat) { return true }
+  }
+
+  false
 }
 
 // Whether the tester is in the trial at this stage.
 pub fn Rollout.has(self, tester: Size, trial: Size, stage: Size) -> Bool {
-  require tester < @testers.size and trial < @plan.trials.size and stage < @plan.stages.size
+  require tester < @testers().size and trial < @plan().trials.size and stage < @plan().stages.size
 
   // **A protected tester keeps their old group, staff have every trial that's above 0%,** and
   // anyone else has the trial that fills their seat.
-  claim result == match @testers[tester].status {
-    :protected => @go.answers[trial][tester]
-    :staff => @plan.trials[trial].percents[stage] > 0
-    :new | :existing => @plan.fills(@seat(tester, trial), trial, stage)
+  claim result == match @testers()[tester].status {
+    :protected => @baseline.answers[trial][tester]
+    :staff => @plan().trials[trial].percents[stage] > 0
+    :new | :existing => @plan().fills(@seat(tester, trial), trial, stage)
   }
 
   // **Carries move only existing testers, and only on their own ring.**
-  spec status = @testers[tester].status
-  claim if status == :new or (status == :existing and not @plan.has_a_carry_on_ring(trial)) {
-    result == @plan.selects(@go.checksums[tester], trial, stage)
+  spec status = @testers()[tester].status
+  claim if status == :new or (status == :existing and not @plan().has_a_carry_on_ring(trial)) {
+    result == @plan().selects(@baseline.checksums[tester], trial, stage)
   }
 
-  match @testers[tester].status {
+  match @testers()[tester].status {
     :protected => @had(tester, trial)
-    :staff => @plan.trials[trial].percents[stage] > 0
-    :new | :existing => @plan.span_of(trial, stage).has(@seat(tester, trial))
+    :staff => @plan().trials[trial].percents[stage] > 0
+    :new | :existing => @plan().span_of(trial, stage).has(@seat(tester, trial))
   }
 }
 
 // What the usual slot gives, which is all that the tool that serves trials knows.
 fn Rollout.is_selected(self, tester: Size, trial: Size, stage: Size) -> Bool {
-  @plan.selects(@go.checksums[tester], trial, stage)
+  @plan().selects(@baseline.checksums[tester], trial, stage)
 }
 
 pub type Exception = include | exclude
 
 // What has to override the usual slot, for a tester who is protected, is staff or sits elsewhere.
 pub fn Rollout.exception(self, tester: Size, trial: Size, stage: Size) -> Exception? {
-  require tester < @testers.size and trial < @plan.trials.size and stage < @plan.stages.size
+  require tester < @testers().size and trial < @plan().trials.size and stage < @plan().stages.size
 
   // **The usual slots, with the exceptions applied, give exactly the members,** and each exception
   // overturns what the usual slot gives.
-  spec is_in_slots = @plan.selects(@go.checksums[tester], trial, stage)
+  spec is_in_slots = @plan().selects(@baseline.checksums[tester], trial, stage)
   claim @has(tester, trial, stage) == (result == :include or (is_in_slots and result != :exclude))
   claim if result is some(exception) { (exception == :exclude) == is_in_slots }
 
   // Staff are included wherever their usual slot misses a trial that's above 0%, and never
   // excluded.
-  spec is_staff = @testers[tester].status == :staff
+  spec is_staff = @testers()[tester].status == :staff
   claim if is_staff {
     result != :exclude
-      and (result == :include) == (@plan.trials[trial].percents[stage] > 0 and not is_in_slots)
+      and (result == :include) == (@plan().trials[trial].percents[stage] > 0 and not is_in_slots)
   }
 
   // Without a carry on the ring, the only other tester who has one is protected, and only where the
   // slots disagree with the old module. A new tester never does.
-  spec is_protected = @testers[tester].status == :protected
-  spec was_in = @go.answers[trial][tester]
+  spec is_protected = @testers()[tester].status == :protected
+  spec was_in = @baseline.answers[trial][tester]
   claim if not is_staff
-      and (@testers[tester].status != :existing or not @plan.has_a_carry_on_ring(trial)) {
+      and (@testers()[tester].status != :existing or not @plan().has_a_carry_on_ring(trial)) {
     (result == :include) == (is_protected and was_in and not is_in_slots)
       and (result == :exclude) == (is_protected and not was_in and is_in_slots)
   }
@@ -403,14 +353,14 @@ pub proof fn todays_testers_come_first(
   stage: Size,
   carry: Carry,
 ) {
-  require tester < rollout.testers.size and rollout.testers[tester].status != :new
-  require trial < rollout.plan.trials.size and stage < rollout.plan.stages.size
-  require rollout.plan.trials[trial].carry == carry
+  require tester < rollout.testers().size and rollout.testers()[tester].status != :new
+  require trial < rollout.plan().trials.size and stage < rollout.plan().stages.size
+  require rollout.plan().trials[trial].carry == carry
 
   // **At or below its carry, a trial goes to no existing tester who lacks it today.** Carries
   // don't apply to staff.
-  spec percent = rollout.plan.trials[trial].percents[stage]
-  spec is_staff = rollout.testers[tester].status == :staff
+  spec percent = rollout.plan().trials[trial].percents[stage]
+  spec is_staff = rollout.testers()[tester].status == :staff
   claim if percent <= carry and not rollout.had(tester, trial) and not is_staff {
     not rollout.has(tester, trial, stage)
   }
@@ -418,16 +368,18 @@ pub proof fn todays_testers_come_first(
   // **At or above it, everyone who has it today keeps it,** unless they also have another carried
   // trial of its set today.
   claim if percent >= carry and rollout.had(tester, trial) {
-    rollout.has(tester, trial, stage) or any at, rival in rollout.plan.trials {
-      rollout.plan.are_exclusive(trial, at) and rival.carry is not none and rollout.had(tester, at)
+    rollout.has(tester, trial, stage) or any at, rival in rollout.plan().trials {
+      rollout.plan().are_exclusive(trial, at)
+        and rival.carry is not none
+        and rollout.had(tester, at)
     }
   }
 
-  if rollout.testers[tester].status == :existing {
+  if rollout.testers()[tester].status == :existing {
     spec seat = rollout.seat(tester, trial)
-    prove is_open(seat, rollout.plan, rollout.testers, rollout.go, tester, trial)
-    plans.a_trial_fills_its_carried_slots_first(rollout.plan, seat, trial, stage)
-    plans.a_slot_has_one_carrier(rollout.plan, seat, trial)
+    prove is_open(seat, rollout.baseline, tester, trial)
+    plans.a_trial_fills_its_carried_slots_first(rollout.plan(), seat, trial, stage)
+    plans.a_slot_has_one_carrier(rollout.plan(), seat, trial)
   }
 }
 
@@ -438,14 +390,14 @@ spec fn had_the_same_carriers(
   tester: (Size, Size),
   trial: (Size, Size),
 ) -> Bool {
-  require tester.0 < before.testers.size and tester.1 < after.testers.size
-  require trial.0 < before.plan.trials.size and trial.1 < after.plan.trials.size
+  require tester.0 < before.testers().size and tester.1 < after.testers().size
+  require trial.0 < before.plan().trials.size and trial.1 < after.plan().trials.size
 
-  every a, first in before.plan.trials {
-    every b, second in after.plan.trials {
+  every a, first in before.plan().trials {
+    every b, second in after.plan().trials {
       if first.name == second.name
           and first.carry is not none
-          and before.plan.shares_a_ring(trial.0, a) {
+          and before.plan().shares_a_ring(trial.0, a) {
         before.had(tester.0, a) == after.had(tester.1, b)
       }
     }
@@ -462,10 +414,10 @@ pub proof fn raising_takes_nothing_away(
   trial: (Size, Size),
   stage: (Size, Size),
 ) {
-  require plan_pairs.is_raised(before.plan, after.plan, trial, stage)
-  require tester.0 < before.testers.size and tester.1 < after.testers.size
-  require before.testers[tester.0] == after.testers[tester.1]
-  require before.go.checksums[tester.0] == after.go.checksums[tester.1]
+  require plan_pairs.is_raised(before.plan(), after.plan(), trial, stage)
+  require tester.0 < before.testers().size and tester.1 < after.testers().size
+  require before.testers()[tester.0] == after.testers()[tester.1]
+  require before.baseline.checksums[tester.0] == after.baseline.checksums[tester.1]
   require before.had(tester.0, trial.0) == after.had(tester.1, trial.1)
   require had_the_same_carriers(before, after, tester, trial)
 
@@ -474,25 +426,25 @@ pub proof fn raising_takes_nothing_away(
   claim if was_in { is_in }
 
   // **If its percentage is the same, nobody moves at all.**
-  claim if before.plan.trials[trial.0].percents[stage.0]
-      == after.plan.trials[trial.1].percents[stage.1] {
+  claim if before.plan().trials[trial.0].percents[stage.0]
+      == after.plan().trials[trial.1].percents[stage.1] {
     was_in == is_in
   }
 
-  plan_pairs.raising_keeps_the_place(before.plan, after.plan, trial, stage)
+  plan_pairs.raising_keeps_the_place(before.plan(), after.plan(), trial, stage)
   the_seat_stays(before, after, tester, trial)
 }
 
 // Whether both have this tester, and Go gave them the same answers to the same questions.
 spec fn is_same_tester(before: Rollout, after: Rollout, tester: Size) -> Bool {
-  tester < before.testers.size
-    and tester < after.testers.size
-    and before.testers[tester] == after.testers[tester]
-    and before.go.checksums[tester] == after.go.checksums[tester]
-    and every a, first in before.plan.trials {
-      every b, second in after.plan.trials {
+  tester < before.testers().size
+    and tester < after.testers().size
+    and before.testers()[tester] == after.testers()[tester]
+    and before.baseline.checksums[tester] == after.baseline.checksums[tester]
+    and every a, first in before.plan().trials {
+      every b, second in after.plan().trials {
         if first.name == second.name and first.old_percent == second.old_percent {
-          before.go.answers[a][tester] == after.go.answers[b][tester]
+          before.baseline.answers[a][tester] == after.baseline.answers[b][tester]
         }
       }
     }
@@ -507,13 +459,13 @@ pub proof fn a_testers_groups_dont_depend_on_others(
   trial: Size,
   stage: Size,
 ) {
-  require before.plan == after.plan and is_same_tester(before, after, tester)
-  require trial < before.plan.trials.size and stage < before.plan.stages.size
+  require before.plan() == after.plan() and is_same_tester(before, after, tester)
+  require trial < before.plan().trials.size and stage < before.plan().stages.size
 
   claim before.had(tester, trial) == after.had(tester, trial)
   claim before.has(tester, trial, stage) == after.has(tester, trial, stage)
 
-  plans.a_name_has_one_trial(before.plan)
+  plans.a_name_has_one_trial(before.plan())
   the_seat_stays(before, after, (tester, tester), (trial, trial))
 }
 
@@ -524,38 +476,40 @@ pub proof fn an_accepted_edit_harms_nobody(
   trial: Size,
   stage: (Size, Size),
 ) {
-  require edits.is_accepted(before.plan, after.plan, stage)
-  require is_same_tester(before, after, tester) and trial < before.plan.trials.size
+  require edits.is_accepted(before.plan(), after.plan(), stage)
+  require is_same_tester(before, after, tester) and trial < before.plan().trials.size
 
   // The old module gives nobody a trial at 0%.
-  require if before.plan.trials[trial].old_percent == 0 { not before.go.answers[trial][tester] }
+  require if before.plan().trials[trial].old_percent == 0 {
+    not before.baseline.answers[trial][tester]
+  }
 
   // **A trial that anyone has is still in the plan.**
-  spec live = before.plan.trials[trial]
+  spec live = before.plan().trials[trial]
   spec was_in = before.has(tester, trial, stage.0)
   claim if was_in {
-    any edited in after.plan.trials { edited.name == live.name }
+    any edited in after.plan().trials { edited.name == live.name }
   }
 
   // **Nobody loses it unless its percentage fell, and a protected tester never does.**
-  claim every at, edited in after.plan.trials {
+  claim every at, edited in after.plan().trials {
     if edited.name == live.name and was_in and not after.has(tester, at, stage.1) {
       edited.percents[stage.1] < live.percents[stage.0]
-        and before.testers[tester].status != :protected
+        and before.testers()[tester].status != :protected
     }
   }
 
   // **Nobody gains it unless its percentage rose.**
-  claim every at, edited in after.plan.trials {
+  claim every at, edited in after.plan().trials {
     if edited.name == live.name and not was_in and after.has(tester, at, stage.1) {
       edited.percents[stage.1] > live.percents[stage.0]
     }
   }
 
-  if after.plan.trials.find_where(edited => edited.name == live.name) is some(at) {
-    edits.the_slots_follow_the_percentage(before.plan, after.plan, (trial, at), stage)
-    if 1 <= live.percents[stage.0] <= 99 and 1 <= after.plan.trials[at].percents[stage.1] <= 99 {
-      edits.every_old_percent_stays(before.plan, after.plan, stage)
+  if after.plan().trials.find_where(edited => edited.name == live.name) is some(at) {
+    edits.the_slots_follow_the_percentage(before.plan(), after.plan(), (trial, at), stage)
+    if 1 <= live.percents[stage.0] <= 99 and 1 <= after.plan().trials[at].percents[stage.1] <= 99 {
+      edits.every_old_percent_stays(before.plan(), after.plan(), stage)
       the_seat_stays(before, after, (tester, tester), (trial, at))
     }
   }
@@ -570,10 +524,10 @@ pub proof fn nobody_is_in_two_exclusive_trials(
   b: Size,
   stage: Size,
 ) {
-  require tester < rollout.testers.size and stage < rollout.plan.stages.size
-  require a < rollout.plan.trials.size and b < rollout.plan.trials.size and a != b
-  require rollout.plan.exclusive.has(set)
-  require set.lists(rollout.plan.trials[a].name) and set.lists(rollout.plan.trials[b].name)
+  require tester < rollout.testers().size and stage < rollout.plan().stages.size
+  require a < rollout.plan().trials.size and b < rollout.plan().trials.size and a != b
+  require rollout.plan().exclusive.has(set)
+  require set.lists(rollout.plan().trials[a].name) and set.lists(rollout.plan().trials[b].name)
 
   claim not (rollout.has(tester, a, stage) and rollout.has(tester, b, stage))
 

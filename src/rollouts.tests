@@ -63,7 +63,7 @@ test "a trial at its carry has just today's testers, and new ones by their usual
   carry: Carry,
 ) {
   rollout = apply(plan_of([trial("x", 20, [carry], carry)]), crowd())
-  for tester, person in rollout.testers {
+  for tester, person in rollout.testers() {
     expect rollout.has(tester, 0, 0)
       == if person.status == :new {
         rollout.is_selected(tester, 0, 0)
@@ -77,7 +77,7 @@ test "rivals at their carries give each of today's testers just one that they ha
   (x, y): (Carry, Carry) = each((1, 1), (60, 39), (1, 40))
   plan = plan_of([carrier("y", y, y), carrier("x", x, x)], [set("s", [("x", 60), ("y", 40)])])
   rollout = apply(plan, crowd())
-  for tester, person in rollout.testers {
+  for tester, person in rollout.testers() {
     if person.status == :new { continue }
     had = [0, 1].filter(trial => rollout.had(tester, trial))
     has = [0, 1].filter(trial => rollout.has(tester, trial, 0))

@@ -3,67 +3,65 @@ part of rollouts
 
 proof fn the_open_slots_follow_the_plan(
   own: [Carried],
-  plan: Plan,
-  people: [Tester],
-  go: OldModule,
+  baseline: Baseline,
   tester: Size,
   trial: Size,
 ) {
-  require is_complete(go, plan, people) and tester < people.size and trial < plan.trials.size
+  require tester < baseline.testers.size and trial < baseline.plan.trials.size
   require every carried in own {
-    plan.carried_on_ring(trial).has(carried) and go.answers[carried.trial][tester]
+    baseline.plan.carried_on_ring(trial).has(carried) and baseline.answers[carried.trial][tester]
   }
 
-  require every carried in plan.carried_on_ring(trial) {
-    if go.answers[carried.trial][tester] { own.has(carried) }
+  require every carried in baseline.plan.carried_on_ring(trial) {
+    if baseline.answers[carried.trial][tester] { own.has(carried) }
   }
 
-  spec ring = plan.carried_on_ring(trial)
+  spec ring = baseline.plan.carried_on_ring(trial)
   claim range_list(0, 100).filter(slot => seats.is_open(slot, own, ring))
-    == range_list(0, 100).filter(slot => is_open(slot, plan, people, go, tester, trial))
+    == range_list(0, 100).filter(slot => is_open(slot, baseline, tester, trial))
 
   prove every slot: Slot {
     every carried in ring {
       (carried.span.first <= slot < carried.span.first + carried.span.size)
-        == plan.carries(slot, carried.trial)
+        == baseline.plan.carries(slot, carried.trial)
     }
   }
 
   prove every slot: Slot {
-    seats.is_open(slot, own, ring) == is_open(slot, plan, people, go, tester, trial)
+    seats.is_open(slot, own, ring) == is_open(slot, baseline, tester, trial)
   }
 }
 
 proof fn a_set_has_one_seat(rollout: Rollout, tester: Size, a: Size, b: Size) {
-  require tester < rollout.testers.size
-    and a < rollout.plan.trials.size
-    and b < rollout.plan.trials.size
-  require rollout.plan.are_exclusive(a, b)
+  require tester < rollout.testers().size
+    and a < rollout.plan().trials.size
+    and b < rollout.plan().trials.size
+  require rollout.plan().are_exclusive(a, b)
 
   claim rollout.seat(tester, a) == rollout.seat(tester, b)
 
-  prove every at in 0..rollout.plan.trials.size {
-    rollout.plan.shares_a_ring(a, at) == rollout.plan.shares_a_ring(b, at)
+  prove every at in 0..rollout.plan().trials.size {
+    rollout.plan().shares_a_ring(a, at) == rollout.plan().shares_a_ring(b, at)
   }
 
   filter_same(
     range_list(0, 100),
-    slot => is_open(slot, rollout.plan, rollout.testers, rollout.go, tester, a),
-    slot => is_open(slot, rollout.plan, rollout.testers, rollout.go, tester, b),
+    slot => is_open(slot, rollout.baseline, tester, a),
+    slot => is_open(slot, rollout.baseline, tester, b),
   )
 }
 
 spec fn has_twins(from: Rollout, to: Rollout, tester: (Size, Size), trial: (Size, Size)) -> Bool {
-  require tester.0 < from.testers.size and tester.1 < to.testers.size
-  require trial.0 < from.plan.trials.size and trial.1 < to.plan.trials.size
+  require tester.0 < from.testers().size and tester.1 < to.testers().size
+  require trial.0 < from.plan().trials.size and trial.1 < to.plan().trials.size
 
-  every a in 0..from.plan.trials.size {
+  every a in 0..from.plan().trials.size {
     every slot: Slot {
-      if from.plan.shares_a_ring(trial.0, a) and from.plan.carries(slot, a) {
-        any b in 0..to.plan.trials.size {
-          to.plan.shares_a_ring(trial.1, b)
-            and to.plan.carries(slot, b)
-            and to.go.answers[b][tester.1] == from.go.answers[a][tester.0]
+      if from.plan().shares_a_ring(trial.0, a) and from.plan().carries(slot, a) {
+        any b in 0..to.plan().trials.size {
+          to.plan().shares_a_ring(trial.1, b)
+            and to.plan().carries(slot, b)
+            and to.baseline.answers[b][tester.1] == from.baseline.answers[a][tester.0]
         }
       }
     }
@@ -76,34 +74,34 @@ proof fn the_seat_stays(
   tester: (Size, Size),
   trial: (Size, Size),
 ) {
-  require tester.0 < before.testers.size and tester.1 < after.testers.size
-  require trial.0 < before.plan.trials.size and trial.1 < after.plan.trials.size
-  require before.testers[tester.0] == after.testers[tester.1]
-  require before.go.checksums[tester.0] == after.go.checksums[tester.1]
-  require before.plan.ring_of(trial.0) == after.plan.ring_of(trial.1)
-  require plan_pairs.has_same_carries(before.plan, after.plan, trial)
+  require tester.0 < before.testers().size and tester.1 < after.testers().size
+  require trial.0 < before.plan().trials.size and trial.1 < after.plan().trials.size
+  require before.testers()[tester.0] == after.testers()[tester.1]
+  require before.baseline.checksums[tester.0] == after.baseline.checksums[tester.1]
+  require before.plan().ring_of(trial.0) == after.plan().ring_of(trial.1)
+  require plan_pairs.has_same_carries(before.plan(), after.plan(), trial)
   require had_the_same_carriers(before, after, tester, trial)
 
   claim before.seat(tester.0, trial.0) == after.seat(tester.1, trial.1)
 
-  if before.testers[tester.0].status == :existing {
-    plans.a_carry_has_a_slot(before.plan)
-    plans.a_carry_has_a_slot(after.plan)
+  if before.testers()[tester.0].status == :existing {
+    plans.a_carry_has_a_slot(before.plan())
+    plans.a_carry_has_a_slot(after.plan())
 
     // Each carried trial has a twin in the other plan, with the same slots and the same answer.
-    plans.a_name_has_one_trial(before.plan)
-    plans.a_name_has_one_trial(after.plan)
+    plans.a_name_has_one_trial(before.plan())
+    plans.a_name_has_one_trial(after.plan())
     prove has_twins(before, after, tester, trial)
     prove has_twins(after, before, (tester.1, tester.0), (trial.1, trial.0))
     prove every slot: Slot {
-      is_open(slot, before.plan, before.testers, before.go, tester.0, trial.0)
-        == is_open(slot, after.plan, after.testers, after.go, tester.1, trial.1)
+      is_open(slot, before.baseline, tester.0, trial.0)
+        == is_open(slot, after.baseline, tester.1, trial.1)
     }
 
     filter_same(
       range_list(0, 100),
-      slot => is_open(slot, before.plan, before.testers, before.go, tester.0, trial.0),
-      slot => is_open(slot, after.plan, after.testers, after.go, tester.1, trial.1),
+      slot => is_open(slot, before.baseline, tester.0, trial.0),
+      slot => is_open(slot, after.baseline, tester.1, trial.1),
     )
   }
 }
