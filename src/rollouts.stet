@@ -3,7 +3,7 @@
 part proofs/rollouts
 
 import ./baselines { Baseline }
-import ./drafts { Trial }
+import ./conflicts { Conflicts }
 import ./edits
 import ./places { ExclusiveSet }
 import ./plan_pairs
@@ -18,27 +18,12 @@ pub type Rollout {
   // For each trial, every tester's seat. That list is empty if the trial's ring has no carry.
   seats: List<List<Slot>>,
 }
-  claim has_no_conflict(@baseline)
+  claim conflicts.has_no_conflict(@baseline)
   claim @seats.size == @baseline.plan.trials.size
   claim every trial, kept in @seats { are_seats(kept, @baseline, trial) }
 
 pub fn Rollout.plan(self) -> read Plan { @baseline.plan }
 pub fn Rollout.testers(self) -> [Tester] { @baseline.testers }
-
-spec fn has_no_conflict(baseline: Baseline) -> Bool {
-  every a in 0..baseline.plan.trials.size {
-    every b in 0..baseline.plan.trials.size {
-      if a < b and baseline.plan.are_exclusive(a, b) {
-        every tester, person in baseline.testers {
-          not (person.status == :protected
-              and baseline.answers[a][tester]
-              and baseline.answers[b][tester])
-            and not (person.status == :staff and baseline.plan.runs_both_at_once(a, b))
-        }
-      }
-    }
-  }
-}
 
 spec fn are_seats(kept: [Slot], baseline: Baseline, trial: Size) -> Bool {
   require trial < baseline.plan.trials.size
@@ -81,74 +66,6 @@ spec fn is_open(slot: Int, baseline: Baseline, tester: Size, trial: Size) -> Boo
     }
 }
 
-// A tester whose status calls for two trials that the plan makes exclusive. For staff, `stage` is
-// the first at which both are above 0%. It's none for a protected tester, who has both today.
-pub data Conflict { tester: Text, first: Text, second: Text, stage: Text? = none }
-pub data Conflicts { all: List<Conflict> }
-
-// Whether these trials are exclusive, and the tester is protected and has both today, or is staff
-// and would have both at some stage.
-spec fn is_conflict(baseline: Baseline, tester: Size, a: Size, b: Size) -> Bool {
-  require tester < baseline.testers.size
-  require a < baseline.plan.trials.size and b < baseline.plan.trials.size
-
-  status = baseline.testers[tester].status
-  baseline.plan.are_exclusive(a, b)
-    and ((status == :protected and baseline.answers[a][tester] and baseline.answers[b][tester])
-      or (status == :staff and baseline.plan.runs_both_at_once(a, b)))
-}
-
-spec fn is_real(conflict: Conflict, baseline: Baseline) -> Bool {
-  any a, first in baseline.plan.trials {
-    any b, second in baseline.plan.trials {
-      any tester, person in baseline.testers {
-        conflict.names(person, first, second)
-          and is_conflict(baseline, tester, a, b)
-          and conflict.stage
-            == if person.status == :staff {
-              baseline.plan.first_stage_with_both(a, b).map(at => baseline.plan.stages[at])
-            } else {
-              none
-            }
-      }
-    }
-  }
-}
-
-spec fn leaves_none_out(conflicts: [Conflict], baseline: Baseline) -> Bool {
-  leaves_none_out_before((baseline.plan.trials.size, 0, 0), conflicts, baseline)
-}
-
-// The same, as far as `end`, which holds the positions of two trials and a tester.
-spec fn leaves_none_out_before(
-  end: (Int, Int, Int),
-  conflicts: [Conflict],
-  baseline: Baseline,
-) -> Bool {
-  every a, first in baseline.plan.trials {
-    every b, second in baseline.plan.trials {
-      every tester, person in baseline.testers {
-        if (a, b, tester) < end and a < b and is_conflict(baseline, tester, a, b) {
-          any conflict in conflicts { conflict.names(person, first, second) }
-        }
-      }
-    }
-  }
-}
-
-spec fn Conflict.names(self, person: Tester, first: Trial, second: Trial) -> Bool {
-  @tester == person.id and @first == first.name and @second == second.name
-}
-
-pub fn Conflict.message(self) -> Text {
-  reason = match @stage {
-    none => "is protected, and has both {@first} and {@second} today"
-    some(stage) => "is staff, and would have both {@first} and {@second} at the stage {stage}"
-  }
-
-  "{@tester} {reason}, which the plan makes exclusive"
-}
-
 pub fn apply(take plan: Plan, take people: List<Tester>) -> Rollout {
   // **The old groups and the checksums are what Go answered,** for these testers and each trial's
   // old percentage.
@@ -160,25 +77,25 @@ pub fn apply(take plan: Plan, take people: List<Tester>) -> Rollout {
     any Rollout.new returned rollout { rollout == result }
   }
 
-  claim if fails conflicts {
-    any Rollout.new failed found { found == conflicts }
+  claim if fails refusal {
+    any Rollout.new failed found { found == refusal }
   }
 
   Rollout(baselines.ask_go(plan, people))
 }
 
 fn Rollout.new(take baseline: Baseline) -> Rollout {
-  claim succeeds == old has_no_conflict(baseline)
+  claim succeeds == old conflicts.has_no_conflict(baseline)
   claim if succeeds { result.baseline == old baseline }
 
   // **A refusal names every conflict, and only real ones.**
-  claim if fails refusal { leaves_none_out(refusal.all, old baseline) }
+  claim if fails refusal { conflicts.leaves_none_out(refusal.all, old baseline) }
   claim if fails refusal {
-    every conflict in refusal.all { is_real(conflict, old baseline) }
+    every conflict in refusal.all { conflicts.is_real(conflict, old baseline) }
   }
 
-  conflicts = find_conflicts(baseline)
-  if not conflicts.is_empty() { fail Conflicts { all: conflicts } }
+  found = conflicts.find(baseline)
+  if not found.is_empty() { fail Conflicts { all: found } }
   all_seats = List.filled_by(baseline.plan.trials.size, trial => find_seats(baseline, trial))
   Rollout { baseline, seats: all_seats }
 }
@@ -204,38 +121,6 @@ fn find_seat(baseline: Baseline, tester: Size, trial: Size) -> Slot {
   proof the_open_slots_follow_the_plan(own, baseline, tester, trial)
   prove seats.fit_one_ring(own)
   seats.seat(usual, own, ring)
-}
-
-fn find_conflicts(baseline: Baseline) -> List<Conflict> {
-  claim result.is_empty() == has_no_conflict(baseline)
-  claim leaves_none_out(result, baseline)
-  claim every conflict in result { is_real(conflict, baseline) }
-
-  var conflicts = List<Conflict>()
-  for a, first in baseline.plan.trials {
-    for b, second in baseline.plan.trials {
-      invariant leaves_none_out_before((a, b, 0), conflicts, baseline)
-
-      if a > b or not baseline.plan.are_exclusive(a, b) { continue }
-      shared_stage = baseline.plan.first_stage_with_both(a, b)
-      for tester, person in baseline.testers {
-        invariant leaves_none_out_before((a, b, tester), conflicts, baseline)
-
-        stage: Text? = match person.status {
-          :protected if baseline.answers[a][tester] and baseline.answers[b][tester] => none
-          :staff if shared_stage is some(at) => baseline.plan.stages[at]
-          else => continue
-        }
-
-        conflict = Conflict { tester: person.id, first: first.name, second: second.name, stage }
-        prove is_conflict(baseline, tester, a, b) and not has_no_conflict(baseline)
-        prove is_real(conflict, baseline)
-        conflicts.push(conflict)
-      }
-    }
-  }
-
-  conflicts
 }
 
 // Whether the trial is in the tester's old group.

@@ -1,3 +1,4 @@
+import ./conflicts { Conflict }
 import ./sample_plans { carrier, plan_of, set, trial }
 import ./slots { Percent }
 
@@ -34,8 +35,8 @@ test "each pair that a protected tester can't keep is a conflict" {
     Tester { id: "bob", status: :protected },
   ]
   plan = three_rivals(100, 100, 100)
-  _ = apply(plan, people) catch conflicts {
-    expect conflicts.all == [
+  _ = apply(plan, people) catch refusal {
+    expect refusal.all == [
       Conflict { tester: "bob", first: "x", second: "y" },
       Conflict { tester: "bob", first: "x", second: "z" },
       Conflict { tester: "bob", first: "y", second: "z" },
