@@ -3,15 +3,18 @@ import ./baselines { Baseline }
 import ./drafts { Trial }
 import ./testers { Tester }
 
-// A tester whose status calls for two trials that the plan makes exclusive. For staff, `stage` is
-// the first at which both are above 0%. It's none for a protected tester, who has both today.
-pub data Conflict { tester: Text, first: Text, second: Text, stage: Text? = none }
+// A tester whose status calls for two trials that the plan makes exclusive.
+pub data Conflict { tester: Text, first: Text, second: Text, cause: Cause }
 pub data Conflicts { all: List<Conflict> }
 
+pub type Cause =
+  | protected           // They have both trials today.
+  | staff(stage: Text)  // This is the first stage at which both are above 0%.
+
 pub fn Conflict.message(self) -> Text {
-  reason = match @stage {
-    none => "is protected, and has both {@first} and {@second} today"
-    some(stage) => "is staff, and would have both {@first} and {@second} at the stage {stage}"
+  reason = match @cause {
+    :protected => "is protected, and has both {@first} and {@second} today"
+    :staff(stage) => "is staff, and would have both {@first} and {@second} at the stage {stage}"
   }
 
   "{@tester} {reason}, which the plan makes exclusive"
@@ -50,12 +53,12 @@ pub spec fn is_real(conflict: Conflict, baseline: Baseline) -> Bool {
       any tester, person in baseline.testers {
         conflict.names(person, first, second)
           and is_conflict(baseline, tester, a, b)
-          and conflict.stage
-            == if person.status == :staff {
-              baseline.plan.first_stage_with_both(a, b).map(at => baseline.plan.stages[at])
-            } else {
-              none
-            }
+          and match conflict.cause {
+            :protected => person.status == :protected
+            :staff(stage) => person.status == :staff
+              and baseline.plan.first_stage_with_both(a, b) is some(at)
+              and stage == baseline.plan.stages[at]
+          }
       }
     }
   }
@@ -101,13 +104,13 @@ pub fn find(baseline: Baseline) -> List<Conflict> {
       for tester, person in baseline.testers {
         invariant leaves_none_out_before((a, b, tester), conflicts, baseline)
 
-        stage: Text? = match person.status {
-          :protected if baseline.answers[a][tester] and baseline.answers[b][tester] => none
-          :staff if shared_stage is some(at) => baseline.plan.stages[at]
+        cause: Cause = match person.status {
+          :protected if baseline.answers[a][tester] and baseline.answers[b][tester] => :protected
+          :staff if shared_stage is some(at) => :staff(baseline.plan.stages[at])
           else => continue
         }
 
-        conflict = Conflict { tester: person.id, first: first.name, second: second.name, stage }
+        conflict = Conflict { tester: person.id, first: first.name, second: second.name, cause }
         prove is_conflict(baseline, tester, a, b) and not has_no_conflict(baseline)
         prove is_real(conflict, baseline)
         conflicts.push(conflict)

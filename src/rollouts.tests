@@ -37,9 +37,9 @@ test "each pair that a protected tester can't keep is a conflict" {
   plan = three_rivals(100, 100, 100)
   _ = apply(plan, people) catch refusal {
     expect refusal.all == [
-      Conflict { tester: "bob", first: "x", second: "y" },
-      Conflict { tester: "bob", first: "x", second: "z" },
-      Conflict { tester: "bob", first: "y", second: "z" },
+      Conflict { tester: "bob", first: "x", second: "y", cause: :protected },
+      Conflict { tester: "bob", first: "x", second: "z", cause: :protected },
+      Conflict { tester: "bob", first: "y", second: "z", cause: :protected },
     ]
     return
   }
