@@ -8,7 +8,8 @@ import ./edits
 import ./places { ExclusiveSet }
 import ./plan_pairs
 import ./plans { Plan }
-import ./seats { Carried, Carry }
+import ./seating
+import ./seats { Carry }
 import ./slots { Slot }
 import ./testers { Tester }
 
@@ -20,51 +21,10 @@ pub type Rollout {
 }
   claim conflicts.has_no_conflict(@baseline)
   claim @seats.size == @baseline.plan.trials.size
-  claim every trial, kept in @seats { are_seats(kept, @baseline, trial) }
+  claim every trial, kept in @seats { seating.are_seats(kept, @baseline, trial) }
 
 pub fn Rollout.plan(self) -> read Plan { @baseline.plan }
 pub fn Rollout.testers(self) -> [Tester] { @baseline.testers }
-
-spec fn are_seats(kept: [Slot], baseline: Baseline, trial: Size) -> Bool {
-  require trial < baseline.plan.trials.size
-
-  if not baseline.plan.has_a_carry_on_ring(trial) { return kept.is_empty() }
-  kept.size == baseline.testers.size
-    and every tester, seat in kept { is_seat(seat, baseline, tester, trial) }
-}
-
-// Whether the tester sits in this slot of the trial's ring.
-spec fn is_seat(seat: Slot, baseline: Baseline, tester: Size, trial: Size) -> Bool {
-  require tester < baseline.testers.size and trial < baseline.plan.trials.size
-
-  usual = slots.slot_of(baseline.checksums[tester], slots.seed_for(baseline.plan.ring_of(trial)))
-  if baseline.testers[tester].status != :existing { return seat == usual }
-  seats.is_picked(
-    seat,
-    usual,
-    range_list(0, 100).filter(slot => is_open(slot, baseline, tester, trial)),
-  )
-}
-
-// An existing tester's open slots are those that their old trials carry on the ring. If that makes
-// none, they're the slots that no trial carries there.
-spec fn is_open(slot: Int, baseline: Baseline, tester: Size, trial: Size) -> Bool {
-  require tester < baseline.testers.size and trial < baseline.plan.trials.size
-
-  plan = baseline.plan
-  has_own = any at, other in plan.trials {
-    plan.shares_a_ring(trial, at) and other.carry is not none and baseline.answers[at][tester]
-  }
-
-  0 <= slot < 100
-    and if has_own {
-      any at in 0..plan.trials.size {
-        plan.shares_a_ring(trial, at) and plan.carries(slot, at) and baseline.answers[at][tester]
-      }
-    } else {
-      not any at in 0..plan.trials.size { plan.shares_a_ring(trial, at) and plan.carries(slot, at) }
-    }
-}
 
 pub fn apply(take plan: Plan, take people: List<Tester>) -> Rollout {
   // **The old groups and the checksums are what Go answered,** for these testers and each trial's
@@ -96,31 +56,9 @@ fn Rollout.new(take baseline: Baseline) -> Rollout {
 
   found = conflicts.find(baseline)
   if not found.is_empty() { fail Conflicts { all: found } }
-  all_seats = List.filled_by(baseline.plan.trials.size, trial => find_seats(baseline, trial))
+  all_seats =
+    List.filled_by(baseline.plan.trials.size, trial => seating.find_seats(baseline, trial))
   Rollout { baseline, seats: all_seats }
-}
-
-// A seat takes a step for each carry on its ring, and reports ask for it many times, so it's kept.
-fn find_seats(baseline: Baseline, trial: Size) -> List<Slot> {
-  require trial < baseline.plan.trials.size
-  claim are_seats(result, baseline, trial)
-
-  if baseline.plan.carried_on_ring(trial).is_empty() { return [] }
-  List.filled_by(baseline.testers.size, tester => find_seat(baseline, tester, trial))
-}
-
-fn find_seat(baseline: Baseline, tester: Size, trial: Size) -> Slot {
-  proved require tester < baseline.testers.size and trial < baseline.plan.trials.size
-  claim never panics
-  claim is_seat(result, baseline, tester, trial)
-
-  usual = baseline.plan.usual_slot(baseline.checksums[tester], trial)
-  if baseline.testers[tester].status != :existing { return usual }
-  ring = baseline.plan.carried_on_ring(trial)
-  own = ring.filter(carried => baseline.answers[carried.trial][tester])
-  proof the_open_slots_follow_the_plan(own, baseline, tester, trial)
-  prove seats.fit_one_ring(own)
-  seats.seat(usual, own, ring)
 }
 
 // Whether the trial is in the tester's old group.
@@ -138,7 +76,7 @@ fn Rollout.seat(self, tester: Size, trial: Size) -> Slot {
 
   // **An existing tester sits in the open slot that their usual slot picks,** and anyone else in
   // their usual slot. So does everyone, if the ring has no carry.
-  claim is_seat(result, @baseline, tester, trial)
+  claim seating.is_seat(result, @baseline, tester, trial)
   claim if not @plan().has_a_carry_on_ring(trial) {
     result == @plan().usual_slot(@baseline.checksums[tester], trial)
   }
@@ -262,7 +200,7 @@ pub proof fn todays_testers_come_first(
 
   if rollout.testers()[tester].status == :existing {
     spec seat = rollout.seat(tester, trial)
-    prove is_open(seat, rollout.baseline, tester, trial)
+    prove seating.is_open(seat, rollout.baseline, tester, trial)
     plans.a_trial_fills_its_carried_slots_first(rollout.plan(), seat, trial, stage)
     plans.a_slot_has_one_carrier(rollout.plan(), seat, trial)
   }

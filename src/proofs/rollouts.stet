@@ -1,37 +1,6 @@
 // Lemmas about where a tester sits.
 part of rollouts
 
-proof fn the_open_slots_follow_the_plan(
-  own: [Carried],
-  baseline: Baseline,
-  tester: Size,
-  trial: Size,
-) {
-  require tester < baseline.testers.size and trial < baseline.plan.trials.size
-  require every carried in own {
-    baseline.plan.carried_on_ring(trial).has(carried) and baseline.answers[carried.trial][tester]
-  }
-
-  require every carried in baseline.plan.carried_on_ring(trial) {
-    if baseline.answers[carried.trial][tester] { own.has(carried) }
-  }
-
-  spec ring = baseline.plan.carried_on_ring(trial)
-  claim range_list(0, 100).filter(slot => seats.is_open(slot, own, ring))
-    == range_list(0, 100).filter(slot => is_open(slot, baseline, tester, trial))
-
-  prove every slot: Slot {
-    every carried in ring {
-      (carried.span.first <= slot < carried.span.first + carried.span.size)
-        == baseline.plan.carries(slot, carried.trial)
-    }
-  }
-
-  prove every slot: Slot {
-    seats.is_open(slot, own, ring) == is_open(slot, baseline, tester, trial)
-  }
-}
-
 proof fn a_set_has_one_seat(rollout: Rollout, tester: Size, a: Size, b: Size) {
   require tester < rollout.testers().size
     and a < rollout.plan().trials.size
@@ -46,8 +15,8 @@ proof fn a_set_has_one_seat(rollout: Rollout, tester: Size, a: Size, b: Size) {
 
   filter_same(
     range_list(0, 100),
-    slot => is_open(slot, rollout.baseline, tester, a),
-    slot => is_open(slot, rollout.baseline, tester, b),
+    slot => seating.is_open(slot, rollout.baseline, tester, a),
+    slot => seating.is_open(slot, rollout.baseline, tester, b),
   )
 }
 
@@ -94,14 +63,14 @@ proof fn the_seat_stays(
     prove has_twins(before, after, tester, trial)
     prove has_twins(after, before, (tester.1, tester.0), (trial.1, trial.0))
     prove every slot: Slot {
-      is_open(slot, before.baseline, tester.0, trial.0)
-        == is_open(slot, after.baseline, tester.1, trial.1)
+      seating.is_open(slot, before.baseline, tester.0, trial.0)
+        == seating.is_open(slot, after.baseline, tester.1, trial.1)
     }
 
     filter_same(
       range_list(0, 100),
-      slot => is_open(slot, before.baseline, tester.0, trial.0),
-      slot => is_open(slot, after.baseline, tester.1, trial.1),
+      slot => seating.is_open(slot, before.baseline, tester.0, trial.0),
+      slot => seating.is_open(slot, after.baseline, tester.1, trial.1),
     )
   }
 }
