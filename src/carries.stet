@@ -58,7 +58,7 @@ pub fn carried_by_ring(draft: Draft, trial_places: [Place]) -> List<List<Carried
 
 fn all_carries(draft: Draft, trial_places: [Place]) -> List<Carried> {
   require trial_places.size == draft.trials.size
-  claim are_all_carries(result, draft.trials.size, draft, trial_places)
+  claim are_all_carries(result, draft, trial_places)
 
   var carries = List<Carried>()
   for at, trial in draft.trials {

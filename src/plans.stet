@@ -8,7 +8,7 @@ import ./mistakes { Mistake }
 import ./overlaps { Overlap }
 import ./places { ExclusiveSet, Place, place_of }
 import ./seats { Carried }
-import ./slots { Percent, Slot, Span }
+import ./slots { Slot, Span }
 
 // A draft that has been checked. Other modules name its trials and stages by their positions.
 pub type Plan {

@@ -1,6 +1,7 @@
 import ./places { Weight }
 import ./sample_plans { carrier, plan_of, set, trial }
 import ./seats { Carry }
+import ./slots { Percent }
 
 test "a plan is read from JSON" {
   plan = parse(

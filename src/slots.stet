@@ -1,5 +1,7 @@
 // The new arithmetic. A tester's checksum puts them in one of 100 slots, which form a ring, and a
 // trial fills one slot for each percent, going up from its first slot.
+part proofs/slots
+
 import sha256
 
 pub const slot_count = 100
@@ -40,21 +42,6 @@ pub proof fn each_percent_is_one_slot(first: Slot, percent: Percent) {
   claim range_list(0, 100).count(slot => is_among(slot, first, percent)) == percent
 
   count_so_far(first, percent, 100)
-}
-
-proof fn count_so_far(first: Slot, percent: Percent, end: Int) {
-  require 0 <= end <= 100
-  decreases end
-  claim range_list(0, end).count(slot => is_among(slot, first, percent))
-    == min(max(end - first, 0), percent) + min(max(first + percent - 100, 0), end)
-
-  if end > 0 { count_so_far(first, percent, end - 1) }
-}
-
-pub proof fn a_larger_span_keeps_every_slot(before: Span, after: Span, slot: Slot) {
-  require before.first == after.first and before.size <= after.size
-
-  claim if before.has(slot) { after.has(slot) }
 }
 
 // Two spans share a slot only if one of them has the other's first slot.

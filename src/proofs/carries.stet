@@ -1,23 +1,22 @@
 // Lemmas that tie the code's lists of carried slots to the carries and weights in a draft.
 part of carries
 
-// Whether these are the carries of the trials before `end`, in order.
-spec fn are_all_carries(carries: [Carried], end: Int, draft: Draft, trial_places: [Place]) -> Bool {
-  require trial_places.size == draft.trials.size and 0 <= end <= draft.trials.size
+// Whether these are the carries of all the draft's trials, in order.
+spec fn are_all_carries(carries: [Carried], draft: Draft, trial_places: [Place]) -> Bool {
+  require trial_places.size == draft.trials.size
 
   (every a, carried in carries {
-    carried.trial < end
-      and is_carry(carried, draft.trials, trial_places)
+    is_carry(carried, draft.trials, trial_places)
       and every b in 0..a { carries[b].trial < carried.trial }
   })
-    and (every other in 0..end {
+    and (every other in 0..draft.trials.size {
       if draft.trials[other].carry is not none {
         any carried in carries { carried.trial == other }
       }
     })
     and every set in draft.exclusive {
       carries.sum(carried => size_in_set(carried, set, draft.trials))
-        == mistakes.total_carry(set, draft.trials[..end])
+        == mistakes.total_carry(set, draft.trials)
     }
 }
 
@@ -39,7 +38,7 @@ proof fn a_rings_carries_fit(
   require trial < draft.trials.size and drafts.is_placed(draft, trial_places)
   require mistakes.has_no_repeat(draft.trials.map(other => other.name))
   require mistakes.has_valid_carries(draft.trials, draft.exclusive)
-  require are_all_carries(carries, draft.trials.size, draft, trial_places)
+  require are_all_carries(carries, draft, trial_places)
   require is_permutation(
     ring,
     carries.filter(carried => are_on_one_ring(trial, carried.trial, trial_places)),

@@ -20,7 +20,14 @@ proof fn a_set_has_one_seat(rollout: Rollout, tester: Size, a: Size, b: Size) {
   )
 }
 
-spec fn has_twins(from: Rollout, to: Rollout, tester: (Size, Size), trial: (Size, Size)) -> Bool {
+// Whether each slot that a trial carries on the ring in `from` is carried in `to` as well, by a
+// trial for which Go gave the tester the same answer.
+spec fn has_matching_carriers(
+  from: Rollout,
+  to: Rollout,
+  tester: (Size, Size),
+  trial: (Size, Size),
+) -> Bool {
   require tester.0 < from.testers().size and tester.1 < to.testers().size
   require trial.0 < from.plan().trials.size and trial.1 < to.plan().trials.size
 
@@ -57,11 +64,11 @@ proof fn the_seat_stays(
     plans.a_carry_has_a_slot(before.plan())
     plans.a_carry_has_a_slot(after.plan())
 
-    // Each carried trial has a twin in the other plan, with the same slots and the same answer.
+    // The matching carrier is the trial of the same name.
     plans.a_name_has_one_trial(before.plan())
     plans.a_name_has_one_trial(after.plan())
-    prove has_twins(before, after, tester, trial)
-    prove has_twins(after, before, (tester.1, tester.0), (trial.1, trial.0))
+    prove has_matching_carriers(before, after, tester, trial)
+    prove has_matching_carriers(after, before, (tester.1, tester.0), (trial.1, trial.0))
     prove every slot: Slot {
       seating.is_open(slot, before.baseline, tester.0, trial.0)
         == seating.is_open(slot, after.baseline, tester.1, trial.1)
