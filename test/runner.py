@@ -1,0 +1,28 @@
+"""Runs the built program, $PROGRAM, on files in the working folder."""
+import csv
+import json
+import os
+import subprocess
+
+
+def write_inputs(plan, testers):
+    with open("plan.json", "w") as file:
+        json.dump(plan, file)
+    with open("testers.csv", "w", encoding="utf-8", newline="") as file:
+        csv.writer(file, lineterminator="\n").writerows([("id", "status"), *testers.items()])
+
+
+def run(command, *options):
+    arguments = [os.environ["PROGRAM"], command, "plan.json", "testers.csv", *options]
+    result = subprocess.run(arguments, capture_output=True)
+    return result.returncode, result.stdout.decode(), result.stderr.decode()
+
+
+def report(command):
+    exit_code, stdout, stderr = run(command)
+    assert (exit_code, stderr) == (0, ""), (command, exit_code, stderr)
+    return stdout
+
+
+def refusal(reasons):
+    return 1, "", "".join(f"betagroups: {line}\n" for line in reasons + ["the plan is refused"])
