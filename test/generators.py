@@ -1,4 +1,7 @@
 """Draws random plans, lists of testers and edits."""
+import copy
+
+import model
 
 
 def random_plan(rng):
@@ -77,6 +80,40 @@ def with_carries(rng, plan):
     return plan
 
 
+def with_staff(rng, testers):
+    count = min(rng.choice([1, 3, 20]), len(testers))
+    return testers | {tester: "staff" for tester in rng.sample(list(testers), count)}
+
+
+def take_turns(rng, plan):
+    """Leaves at most one trial of each set above 0% at each stage."""
+    for a, b in model.rivals(plan):
+        for stage in range(len(plan["stages"])):
+            if a["percents"][stage] and b["percents"][stage]:
+                rng.choice([a, b])["percents"][stage] = 0
+
+
+# A case is a plan and its testers. A style is the pair of functions that draws them.
+STYLES = [(random_plan, random_testers), (odd_plan, odd_testers)]
+
+
+def plain_case(rng, make_plan, make_testers):
+    return make_plan(rng), make_testers(rng)
+
+
+def case_with_carries(rng, make_plan, make_testers):
+    return with_carries(rng, make_plan(rng)), make_testers(rng)
+
+
+def case_with_staff(rng, make_plan, make_testers):
+    plan = make_plan(rng)
+    if rng.random() < 0.5:
+        with_carries(rng, plan)
+    if rng.random() < 0.5:
+        take_turns(rng, plan)
+    return plan, with_staff(rng, make_testers(rng))
+
+
 def edit_a_carry(rng, plan):
     for trial in rng.sample(plan["trials"], min(len(plan["trials"]), 1)):
         carry = trial.pop("carry", 2)
@@ -107,3 +144,15 @@ def edit_at_random(rng, plan):
             share["weight"] = max(share["weight"] - rng.choice([0, 0, 1]), 1)
     elif kind == "ungroup" and exclusive:
         plan["exclusive"].remove(exclusive)
+
+
+def random_edit(rng, plan, edits_a_carry):
+    """Returns a plan in use and an edit of it. One of the two is the plan that's given."""
+    other = copy.deepcopy(plan)
+    for _ in range(rng.randint(1, 5)):
+        edit_at_random(rng, other)
+    if edits_a_carry:
+        edit_a_carry(rng, other)
+
+    # Backward, these edits add trials and sets.
+    return rng.sample([plan, other], 2)

@@ -1,21 +1,12 @@
-#!/usr/bin/env python3
-"""Compares the built program, $PROGRAM, with a slow model written from README.md's rules."""
-import copy
-import csv
-import hashlib
-import io
-import itertools
-import json
-import math
-import random
-import sys
-from collections import Counter
+"""A slow model of the program, written from README.md's rules. It shares no code with the program.
 
-sys.dont_write_bytecode = True
-from generators import (
-    edit_a_carry, edit_at_random, odd_plan, odd_testers, random_plan, random_testers, with_carries,
-)
-from runner import refusal, report, run, write_inputs
+A plan is its JSON, as a dict, and the testers are a dict from each ID to its status.
+random_plans.py and random_edits.py compare the built program with this.
+"""
+import hashlib
+import itertools
+import math
+from collections import Counter
 
 
 def signed(number):
@@ -225,134 +216,3 @@ def comparison(plan, testers, reports):
         )
         lines.append(f"{trial['name']} {trial['carry']}% {percentage(seated, count['existing'])}")
     return lines
-
-
-def check(plan, testers):
-    """Runs every command, and returns which way the plan went."""
-    write_inputs(plan, testers)
-    for mistake in carry_mistakes(plan):
-        assert run("members") == (2, "", f"betagroups: plan.json: {mistake}\n"), plan
-        return "mistake"
-
-    reasons = overlaps(plan)[:1] or conflicts(plan, testers)
-    if reasons:
-        for command in ["compare", "changes", "members", "exceptions"]:
-            assert run(command) == refusal(reasons), (command, plan, testers)
-        return "overlap" if overlaps(plan) else "conflict"
-
-    reports = csv_reports(plan, testers)
-    for command, rows in reports.items():
-        assert list(csv.reader(io.StringIO(report(command)))) == rows, (command, plan, testers)
-    lines = [" ".join(line.split()) for line in report("compare").splitlines()]
-    assert lines == comparison(plan, testers, reports), (plan, testers)
-    assert puts_todays_testers_first(plan, testers, reports["members"]), (plan, testers)
-    return "accepted"
-
-
-def puts_todays_testers_first(plan, testers, member_rows):
-    """Goes by who has each trial, and not by where they sit."""
-    existing = {tester for tester, status in testers.items() if status in ("existing", "protected")}
-    for trial in plan["trials"]:
-        if "carry" not in trial:
-            continue
-        had = old_members(trial, testers)
-        torn = set()
-        for a, b in rivals(plan):
-            if trial in (a, b) and "carry" in a and "carry" in b:
-                torn |= old_members(a, testers) & old_members(b, testers)
-        for stage, percent in zip(plan["stages"], trial["percents"]):
-            has = {row[2] for row in member_rows[1:] if row[:2] == [stage, trial["name"]]}
-            if percent <= trial["carry"] and has & existing - had:
-                return False
-            if percent >= trial["carry"] and had - torn - has:
-                return False
-    return True
-
-
-def check_edit(command, in_use, edited, testers, stage_name):
-    """Runs the command as a checked edit, and returns which ways it went."""
-    write_inputs(edited, testers)
-    with open("live.json", "w") as file:
-        json.dump(in_use, file)
-    result = run(command, "--in-use", "live.json", "--at", stage_name)
-    case = (result, command, in_use, edited, stage_name)
-
-    for mistake in carry_mistakes(edited):
-        assert result == (2, "", f"betagroups: plan.json: {mistake}\n"), case
-        return ["mistake"]
-    if reasons := overlaps(edited)[:1] or conflicts(edited, testers):
-        assert result == refusal(reasons), case
-        return ["refused anyway"]
-    for mistake in [*carry_mistakes(in_use), *overlaps(in_use)]:
-        assert result == (2, "", f"betagroups: live.json: {mistake}\n"), case
-        return ["mistake"]
-    lines = [breach(in_use, edited, trial, stage_name) for trial in in_use["trials"]]
-    if any(lines):
-        assert result == refusal([line for line in lines if line]), case
-        return [verb for verb in ["drops", "changes", "reshuffles"] if verb in result[2]]
-
-    assert result == (0, report(command), ""), case
-    assert harms_nobody(in_use, edited, testers, stage_name), case
-    return ["accepted"]
-
-
-def harms_nobody(in_use, edited, testers, stage_name):
-    """Goes by who has each trial, and not by the rules of the check."""
-
-    def percent_and_members(plan, name):
-        trial, stage = trial_named(plan, name), plan["stages"].index(stage_name)
-        if not trial:
-            return 0, set()
-        return trial["percents"][stage], groups(plan, testers, trial, stage)[0]
-
-    for trial in in_use["trials"]:
-        percent, members = percent_and_members(in_use, trial["name"])
-        new_percent, new_members = percent_and_members(edited, trial["name"])
-        lost, gained = members - new_members, new_members - members
-        if (lost and new_percent >= percent) or (gained and new_percent <= percent):
-            return False
-        if any(testers[tester] == "protected" for tester in lost):
-            return False
-    return True
-
-
-def check_random_edit(rng, plan, testers, edits_a_carry=False):
-    other = copy.deepcopy(plan)
-    for _ in range(rng.randint(1, 5)):
-        edit_at_random(rng, other)
-    if edits_a_carry:
-        edit_a_carry(rng, other)
-
-    # Backward, these edits add trials and sets.
-    in_use, edited = rng.sample([plan, other], 2)
-    command = rng.choice(["compare", "changes", "members", "exceptions"])
-    return check_edit(command, in_use, edited, testers, rng.choice(plan["stages"]))
-
-
-def main():
-    rng = random.Random(1)
-    for make_plan, make_testers in [(random_plan, random_testers), (odd_plan, odd_testers)]:
-        outcomes = Counter(check(make_plan(rng), make_testers(rng)) for _ in range(300))
-        assert len(outcomes) == 3 and min(outcomes.values()) >= 20, outcomes
-
-    for make_plan, make_testers in [(random_plan, random_testers), (odd_plan, odd_testers)]:
-        outcomes = Counter()
-        for _ in range(500):
-            outcomes.update(check_random_edit(rng, make_plan(rng), make_testers(rng)))
-        assert len(outcomes) == 6 and min(outcomes.values()) >= 10, outcomes
-
-    for make_plan, make_testers in [(random_plan, random_testers), (odd_plan, odd_testers)]:
-        outcomes = Counter(
-            check(with_carries(rng, make_plan(rng)), make_testers(rng)) for _ in range(300)
-        )
-        assert len(outcomes) == 4 and min(outcomes.values()) >= 10, outcomes
-
-        outcomes = Counter()
-        for number in range(500):
-            plan = with_carries(rng, make_plan(rng))
-            outcomes.update(check_random_edit(rng, plan, make_testers(rng), number % 3 == 0))
-        assert len(outcomes) == 6 and min(outcomes.values()) >= 5, outcomes
-
-
-if __name__ == "__main__":
-    main()

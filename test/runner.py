@@ -4,6 +4,8 @@ import json
 import os
 import subprocess
 
+COMMANDS = ["compare", "changes", "members", "exceptions"]
+
 
 def write_inputs(plan, testers):
     with open("plan.json", "w") as file:
@@ -26,3 +28,9 @@ def report(command):
 
 def refusal(reasons):
     return 1, "", "".join(f"betagroups: {line}\n" for line in reasons + ["the plan is refused"])
+
+
+def expect_outcomes(outcomes, at_least):
+    """Each outcome in `at_least` has to come up that often, and no other may come up at all."""
+    assert outcomes.keys() <= at_least.keys(), (outcomes, at_least)
+    assert all(outcomes[name] >= count for name, count in at_least.items()), (outcomes, at_least)
