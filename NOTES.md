@@ -64,8 +64,6 @@ None.
   9. `--out` naming an input.
 
 **Reports**
-- A new tester has no old group, so each trial that they get at the first stage counts as joining. The
-  old module's shares in `compare` leave them out.
 - A share in `compare` has one decimal place, and a tie is rounded up.
 - CSV rows are ordered by stage, trial and tester, each as in its input.
 - IDs and names go into a CSV report unchanged, so a spreadsheet may run one that starts with `=`.

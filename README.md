@@ -1,21 +1,157 @@
 # betagroups
 
-Moves beta testers off an old Go module's biased arithmetic, and shows who would change groups.
+betagroups decides which beta testers get which trial features. You give it a rollout plan and a list
+of testers. It shows how large each group would be at each stage of the plan, names everyone who would
+change groups, and writes a file of exceptions for the tool that serves the trials.
 
-The old module, in legacy/, lets in every tester whose number has a negative remainder, so a 20%
-trial reaches about 60% of them. It also reshuffles people whenever a percentage changes. This
-command still calls that module for its checksum and for today's groups, and assigns trials by
-weighted slots instead.
+It replaces the arithmetic of an old Go module, in legacy/, which has two faults. That module lets in
+every tester whose number has a negative remainder, so a 20% trial reaches about 60% of them. It also
+reshuffles people whenever a percentage changes. betagroups still calls it, for each tester's checksum
+and for the trials that they have today, which are their *old group*. It then uses the checksum to put
+each tester in one of 100 slots, and a trial at N% fills N of those.
 
-## Running it
-Build it with `stet build`, which needs Go 1.23 or later and a C compiler. That writes tmp/main, and
-the folder tmp/main.foreign, which has to stay beside it.
+It makes three promises:
+- Once testers are on the plan, raising a trial's percentage never takes it away from one of them.
+- Nobody is in two trials that the plan makes mutually exclusive.
+- A protected tester keeps their old group, or the plan is refused with the conflict named.
 
-    tmp/main compare example/plan.json example/testers.csv
-    tmp/main changes example/plan.json example/testers.csv
-    tmp/main members example/plan.json example/testers.csv
-    tmp/main exceptions example/plan.json example/testers.csv --out tmp/exceptions.csv
+Start with the example below, and read [Warnings and limits](#warnings-and-limits) before you use a
+plan of your own. After those come [the rules in detail](#the-rules-in-detail),
+[what's proved](#whats-proved), [what's only tested](#whats-only-tested) and
+[a guide to the code](#working-on-the-code).
 
+## From a plan to saved exceptions
+### 1. Build the command
+Run `stet build` in this folder. It needs Go 1.23 or later and a C compiler. It writes the command as
+tmp/main, and also the folder tmp/main.foreign, which has to stay beside it.
+
+### 2. List the testers
+The list is a CSV file with the columns `id` and `status`.
+
+```console
+$ cat example/testers.csv
+id,status
+ann,protected
+bob,existing
+cleo,existing
+dev,existing
+eli,existing
+fay,existing
+gus,existing
+hana,new
+ivan,new
+jo,existing
+```
+
+Each tester has one of four statuses:
+- An `existing` tester has an old group, and may be moved out of it.
+- A `protected` tester is an existing one who must keep just the trials that they have today.
+- A `new` tester has no old group.
+- A `staff` tester has an old group too, and [gets every trial](#staff) as soon as it's above 0%.
+
+### 3. Write the plan
+The plan is a JSON file that names the stages of the rollout, and the trials.
+
+```console
+$ cat example/plan.json
+{
+  "stages": ["pilot", "wide", "final"],
+  "trials": [
+    {"name": "dark-mode", "old_percent": 20, "percents": [20, 50, 100]},
+    {"name": "tabs", "old_percent": 10, "percents": [10, 40, 100]},
+    {"name": "sidebar", "old_percent": 10, "percents": [10, 30, 0]}
+  ],
+  "exclusive": [
+    {"name": "layout", "trials": [{"name": "tabs", "weight": 60}, {"name": "sidebar", "weight": 40}]}
+  ]
+}
+```
+
+A trial's `old_percent` is the percentage that the old module gives it today, which is 0 for a new
+trial. Its `percents` has a percentage for each stage. The list under `exclusive` is optional. Here it
+says that nobody may have both tabs and sidebar, and sets aside 60 slots for one and 40 for the other.
+
+### 4. Compare the groups
+```console
+$ tmp/main compare example/plan.json example/testers.csv
+testers: 2 new, 7 existing, 1 protected
+
+trial      stage  planned  actual  members  joined  left  exceptions
+dark-mode  (old)      20%   50.0%        4
+dark-mode  pilot      20%   40.0%        4       2     2           1
+dark-mode  wide       50%   90.0%        9       5     0           1
+dark-mode  final     100%  100.0%       10       1     0           0
+tabs       (old)      10%   62.5%        5
+tabs       pilot      10%   10.0%        1       0     4           0
+tabs       wide       40%   40.0%        4       3     0           1
+tabs       final     100%   90.0%        9       5     0           1
+sidebar    (old)      10%   75.0%        6
+sidebar    pilot      10%   20.0%        2       1     5           1
+sidebar    wide       30%   40.0%        4       2     0           1
+sidebar    final       0%   10.0%        1       0     3           1
+
+stage  testers who change groups
+pilot                          8
+wide                           7
+final                          6
+```
+
+Each trial has a row marked `(old)` for its group today, and then a row for each stage.
+- `planned` is the percentage in the plan. `members` is how many testers have the trial, and `actual`
+  is their share of the list. With only ten testers, that can be far from the plan.
+- `joined` and `left` count those who gain or lose the trial since the row above.
+- `exceptions` counts those who have to be put in the trial, or kept out of it, against their slot.
+
+The old module never saw the new testers. So the `(old)` shares leave them out, and each trial that
+they get at the first stage counts as joining.
+
+Here dark-mode has four members today and four at the pilot, but two of them are different people. The
+last table counts a tester once, however many of their trials change, so the pilot moves eight of the
+ten. If that's too many, protect more testers, or give a trial a [carry](#carries), which keeps its
+first places for those who have it today. To see who moves, run `changes`:
+
+```console
+$ tmp/main changes example/plan.json example/testers.csv | head -n 5
+stage,trial,tester,change
+pilot,dark-mode,bob,joins
+pilot,dark-mode,cleo,leaves
+pilot,dark-mode,fay,joins
+pilot,dark-mode,jo,leaves
+```
+
+### 5. Save the exceptions
+The tool that serves the trials knows only the slot that each tester's checksum gives, which is their
+*usual slot*. The exceptions tell it whom to `include` or `exclude` in spite of that.
+
+```console
+$ tmp/main exceptions example/plan.json example/testers.csv --out tmp/exceptions.csv
+$ cat tmp/exceptions.csv
+stage,trial,tester,exception
+pilot,dark-mode,ann,include
+pilot,sidebar,ann,include
+wide,dark-mode,ann,include
+wide,tabs,ann,exclude
+wide,sidebar,ann,include
+final,tabs,ann,exclude
+final,sidebar,ann,include
+```
+
+Ann is protected, and has dark-mode and sidebar today. So she's included in those wherever her slots
+would leave her out, and excluded from tabs once it reaches her slot.
+
+### If the plan is refused
+A refused plan writes no report, and the command says why. For instance, dev has both tabs and sidebar
+today, so protecting dev conflicts with this plan:
+
+```console
+$ sed 's/dev,existing/dev,protected/' example/testers.csv > tmp/testers.csv
+$ tmp/main compare example/plan.json tmp/testers.csv
+betagroups: dev is protected, and has both tabs and sidebar today, which the plan makes exclusive
+betagroups: the plan is refused
+```
+
+## The rules in detail
+### Commands and exit codes
 | Command | Reports |
 |-|-|
 | `compare` | A table of each trial's size under the old module and at each stage, how many testers change groups, and the share that's `seated` in each carry |
@@ -23,20 +159,13 @@ the folder tmp/main.foreign, which has to stay beside it.
 | `members` | CSV of who is in each trial at each stage, with the exceptions applied |
 | `exceptions` | CSV of whom to `include` or `exclude`, against their usual slots, which are all that the tool that serves trials knows. It lists protected testers, staff, and existing testers whom a carry seats elsewhere |
 
-`--out FILE` saves any of them, all or nothing. The exit code is 1 if the plan is refused, 2 for a
-mistake in an input or an option, and 3 if the output can't be written. A refused plan writes no
-report, and says why:
+`--out FILE` saves any of these reports, all or nothing. It can't name one of the inputs. Giving
+`--at`, `--in-use` or `--out` twice is a mistake, in any spelling and even with the same value.
 
-    betagroups: dev is protected, and has both tabs and sidebar today, which the plan makes exclusive
-    betagroups: the plan is refused
+The exit code is 1 if the plan is refused, 2 for a mistake in an input or an option, and 3 if the
+output can't be written.
 
-Giving `--at`, `--in-use` or `--out` twice is a mistake, in any spelling and even with the same value.
-
-## The inputs
-**The testers** are a CSV file with the columns `id` and `status`. A status is `existing`,
-`protected` (an existing tester who must keep just the trials that they have today), `new` or
-`staff` (who see trials from the start, below).
-
+### The list of testers
 Each line after the header is one tester, unless it's empty. So a line break (LF or CR) inside any
 cell is a mistake, even in the header or a column that's ignored. That catches ditto marks in a column
 of notes, which CSV reads as quotes around the lines between them. The first faulty row is the one
@@ -58,45 +187,28 @@ gave them, and nothing else. So protecting someone partway through puts them bac
 takes away any trial that only the slots gave them. No report shows that as a change, and the check
 of an edit, below, doesn't see edits to the testers.
 
-**The plan** is JSON. Each trial has the percentage that the old module gives it today, which is 0
-for a new trial, and one for each stage. `exclusive` is optional, and so is a trial's `carry`, below.
-
-```json
-{
-  "stages": ["pilot", "wide", "final"],
-  "trials": [
-    {"name": "dark-mode", "old_percent": 20, "percents": [20, 50, 100]},
-    {"name": "tabs", "old_percent": 10, "percents": [10, 40, 100]},
-    {"name": "sidebar", "old_percent": 10, "percents": [10, 30, 0]}
-  ],
-  "exclusive": [
-    {"name": "layout", "trials": [{"name": "tabs", "weight": 60}, {"name": "sidebar", "weight": 40}]}
-  ]
-}
-```
-
 **In a first plan, the names and each `old_percent` are taken on trust.** Nothing compares them with
 what the old module really gives out. If one is mistyped, or a feature is left out, the old groups
 are wrong, with no warning: protected testers can lose a trial or gain one, a conflict can be missed,
 and the reports misstate who changes groups. The same goes for a trial that an edit adds. Mending the
 slip later moves testers again, and a checked edit can't change an `old_percent`.
 
-## How slots work
+### Slots and exclusive sets
 Each trial has a ring of 100 slots, and the trials in an exclusive set share one. A tester's
 *usual slot* comes from their checksum and the ring's name, by `slot_of` in src/slots.stet, and they
 sit there unless the ring has a carry. A trial at N% fills N slots, going up from its first one.
 
-A set's weights, which add up to at most 100, say how many slots are set aside for each trial. Above,
-tabs starts at slot 0 and sidebar at slot 60. A trial can outgrow its weight only into unclaimed
-slots, or those of trials that are at 0%, as tabs does at the last stage. A plan in which two would
-share a slot is refused.
+A set's weights, which add up to at most 100, say how many slots are set aside for each trial. In the
+example, tabs starts at slot 0 and sidebar at slot 60. A trial can outgrow its weight only into
+unclaimed slots, or those of trials that are at 0%, as tabs does at the last stage. A plan in which
+two would share a slot is refused.
 
 Editing a stage's percentages reshuffles nobody. But renaming a trial or a set, putting a trial in a
 set, changing a set's order or weights, or changing a carry or the `old_percent` of a trial that has
 one can move testers, and no report shows such a move. If a set has slots to spare, a new trial
 without a carry can be added at its end without moving anyone.
 
-## Giving today's testers the first places
+### Carries
 Usual slots ignore who has a trial today, so even a trial that keeps its size swaps many of its
 testers. To prevent that, give it a carry:
 
@@ -156,7 +268,7 @@ trial on its ring that's at 1% to 99%, and a checked edit is refused for it.
 usual slot to a seat. They can lose a trial that way. No report shows it as a change, and the check of
 an edit doesn't see it.
 
-## Letting staff see trials from the start
+### Staff
 At each stage, a `staff` tester has every trial that's above 0%, whatever their slot, and none that's
 at 0%. They have an old group, as `existing` testers do, and count like any other member. They don't
 use up a trial's percentage, so a group can be above its plan. `exceptions` includes them wherever
@@ -176,16 +288,17 @@ their protection gives. No report shows that as a change. Making a protected tes
 protection, so they lose any trial that's at 0%. `changes` lists that under the stage at which the
 trial went to 0%, which may be past. The check of an edit sees neither.
 
-## Checking an edit
+### Checking an edit
 Once testers are on a plan, edit a copy. Give any command the copy as its plan, with the plan that
 they're on as `--in-use`, and the stage that they've reached as `--at`. **An edit that's made without
 these options isn't checked,** and can take a trial from its testers even as it's raised.
 
-    sed -E 's/"weight": [0-9]+/"weight": 50/g' example/plan.json > tmp/edited.json
-    tmp/main compare tmp/edited.json example/testers.csv --in-use example/plan.json --at pilot
-
-    betagroups: at the stage pilot, the edit reshuffles sidebar
-    betagroups: the plan is refused
+```console
+$ sed -E 's/"weight": [0-9]+/"weight": 50/g' example/plan.json > tmp/edited.json
+$ tmp/main compare tmp/edited.json example/testers.csv --in-use example/plan.json --at pilot
+betagroups: at the stage pilot, the edit reshuffles sidebar
+betagroups: the plan is refused
+```
 
 The edited plan takes over at its stage of that name, and only that stage is compared. Each trial of
 the plan in use gets a line for the first of these that the edit does to it, and any line refuses the
