@@ -27,9 +27,6 @@ None.
 
 ## Other rules
 **Groups**
-- The move from the old module to the first stage isn't a raise, even if the percentage goes up. It
-  may take a trial from any tester who isn't kept in it by protection, a carry or being staff, and
-  each such change is reported.
 - A protected tester keeps a trial that's at 0%, stays out of one that's at 100%, and joins no new
   trial, until their protection is removed.
 - Protected testers don't use up a trial's percentage, so a group can be above or below its plan.

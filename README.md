@@ -150,6 +150,97 @@ betagroups: dev is protected, and has both tabs and sidebar today, which the pla
 betagroups: the plan is refused
 ```
 
+## Warnings and limits
+### Before the first stage
+**In a first plan, the names and each `old_percent` are taken on trust.** Nothing compares them with
+what the old module really gives out. If one is mistyped, or a feature is left out, the old groups
+are wrong, with no warning: protected testers can lose a trial or gain one, a conflict can be missed,
+and the reports misstate who changes groups. The same goes for a trial that an edit adds. Mending the
+slip later moves testers again, and a checked edit can't change an `old_percent`.
+
+**That the list is complete is taken on trust.** If it's cut off between two lines or leaves someone
+out, they get no exception and no warning, even if they're protected and the edit is checked.
+
+**The move from the old module to the first stage isn't a raise,** even if the percentage goes up. It
+may take a trial from any tester who isn't kept in it by protection, a carry or being staff. Each such
+change is reported.
+
+### Changing a tester's status
+The check of an edit doesn't see edits to the list of testers, so it catches none of these.
+
+**Protect testers before the first stage.** A protected tester's group is all that the old module
+gave them, and nothing else. So protecting someone partway through puts them back in that group, and
+takes away any trial that only the slots gave them. No report shows that as a change.
+
+**Changing a tester from `new` to `existing` can move them,** on any ring with a [carry](#carries),
+from their usual slot to a seat. They can lose a trial that way, and no report shows it as a change.
+
+**Taking `staff` from someone can take trials from them,** since they go back to what their slot or
+their protection gives. No report shows that as a change. Making a protected tester staff ends their
+protection, so they lose any trial that's at 0%. `changes` lists that under the stage at which the
+trial went to 0%, which may be past.
+
+### Editing a plan that's in use
+**An edit is only [checked](#checking-an-edit) if you give `--in-use` and `--at`.** An unchecked one can
+take a trial from its testers even as it's raised. Editing a stage's percentages reshuffles nobody. But
+renaming a trial or a set, putting a trial in a set, changing a set's order or weights, or changing a
+carry or the `old_percent` of a trial that has one can move testers, and no report shows such a move.
+If a set has slots to spare, a new trial without a carry can be added at its end without moving anyone.
+
+The check has these limits, and warns of none:
+- **The stage in `--at` is taken on trust.** Changing both of the example's weights to 50 passes with
+  `--at final`. If testers are really at the pilot, it takes sidebar from them.
+- **A separate file with the same text passes,** so make the copy before the edit.
+- **The edited plan alone says what's exclusive.** So a checked edit can drop a set whose trials
+  haven't started, and testers can then have them together at a later stage.
+- **Once the first stage is deleted, `changes` compares the next with the old module,** and not with
+  the stage that was deleted. So it can list moves that won't happen, and `compare` counts them.
+
+### Listing staff
+**Even staff can't have two exclusive trials.** So if anyone is staff, a plan is refused if any
+stage, even one that's past, has two trials of one set above 0%, as the example's plan does:
+
+    betagroups: dev is staff, and would have both tabs and sidebar at the stage pilot, which the plan makes exclusive
+    betagroups: the plan is refused
+
+Run such trials at different stages, or list nobody as staff while they run together.
+
+**A new colleague who's listed as staff gets an old group,** since nobody can be both `new` and `staff`.
+So `changes` can show them leaving a trial that they never had.
+
+### Using carries
+A [carry](#carries) keeps some of a trial's slots for those who have it today. `compare` shows the share
+of existing testers who sit in those slots as its `seated`.
+
+**Settle carries before the first stage.** Adding, changing or removing one later reshuffles every
+trial on its ring that's at 1% to 99%, and a checked edit is refused for it.
+
+**A carry that's below its `seated` can starve the other trials in its set.** It seats testers for them
+too, even while its own trial is at 0%. So it leaves fewer testers for them, and their groups come out
+smaller than planned.
+
+**A carry that's above its `seated` can flood the other trials in its set,** since every existing
+tester who has no carried trial today is squeezed into the slots that are left. In a set named layout,
+give tabs a weight and a carry of 90, an old 10% and a pilot of 0%. Follow it with a new sidebar, with a
+weight of 10. Sidebar's 10% pilot then reaches 2,248 of those 5,000 testers.
+
+To spot either, run `compare` before the first stage. Look for a `carry` that's far from its `seated`,
+and check each `actual` against `planned` for every trial in that set, even those with no carry:
+
+    trial    stage  planned  actual  members  joined  left  exceptions
+    sidebar  pilot      10%   45.0%     2248    2248     0        2279
+
+    trial  carry  seated
+    tabs     90%   55.0%
+
+Then move the carry toward its `seated`. With a carry of 55, this pilot reaches 10.0%.
+
+### Large inputs
+**The time that a run takes goes by testers × trials × stages.** With the example's plan, `compare`
+takes about 1.5 seconds for a million testers, and 16 seconds for 10 million. For a million testers, 99
+carried trials in one set and 10 stages, it takes 92 seconds and 1 GB. A list of long IDs needs about
+four times its size in memory.
+
 ## The rules in detail
 ### Commands and exit codes
 | Command | Reports |
@@ -163,7 +254,8 @@ betagroups: the plan is refused
 `--at`, `--in-use` or `--out` twice is a mistake, in any spelling and even with the same value.
 
 The exit code is 1 if the plan is refused, 2 for a mistake in an input or an option, and 3 if the
-output can't be written.
+output can't be written. It's also 2 if the Go side, in main.foreign, is missing, and it's 101 if that
+is killed during a call.
 
 ### The list of testers
 Each line after the header is one tester, unless it's empty. So a line break (LF or CR) inside any
@@ -179,20 +271,6 @@ fine.
 
     betagroups: testers.csv: line 2: the ID starts or ends with white space
 
-**That the list is complete is taken on trust.** If it's cut off between two lines or leaves someone
-out, they get no exception and no warning, even if they're protected and the edit is checked.
-
-**Protect testers before the first stage.** A protected tester's group is all that the old module
-gave them, and nothing else. So protecting someone partway through puts them back in that group, and
-takes away any trial that only the slots gave them. No report shows that as a change, and the check
-of an edit, below, doesn't see edits to the testers.
-
-**In a first plan, the names and each `old_percent` are taken on trust.** Nothing compares them with
-what the old module really gives out. If one is mistyped, or a feature is left out, the old groups
-are wrong, with no warning: protected testers can lose a trial or gain one, a conflict can be missed,
-and the reports misstate who changes groups. The same goes for a trial that an edit adds. Mending the
-slip later moves testers again, and a checked edit can't change an `old_percent`.
-
 ### Slots and exclusive sets
 Each trial has a ring of 100 slots, and the trials in an exclusive set share one. A tester's
 *usual slot* comes from their checksum and the ring's name, by `slot_of` in src/slots.stet, and they
@@ -202,11 +280,6 @@ A set's weights, which add up to at most 100, say how many slots are set aside f
 example, tabs starts at slot 0 and sidebar at slot 60. A trial can outgrow its weight only into
 unclaimed slots, or those of trials that are at 0%, as tabs does at the last stage. A plan in which
 two would share a slot is refused.
-
-Editing a stage's percentages reshuffles nobody. But renaming a trial or a set, putting a trial in a
-set, changing a set's order or weights, or changing a carry or the `old_percent` of a trial that has
-one can move testers, and no report shows such a move. If a set has slots to spare, a new trial
-without a carry can be added at its end without moving anyone.
 
 ### Carries
 Usual slots ignore who has a trial today, so even a trial that keeps its size swaps many of its
@@ -242,56 +315,20 @@ have dark-mode today:
 | 60 | 59.4% | 19.7% | 59.4% | 80.2% | 1,984 |
 | 80 | 59.4% | 14.2% | 44.6% | 59.4% | 2,257 |
 
-In a set, a carry also seats testers for the other trials, even while its own is at 0%. So one that's
-below its `seated` leaves fewer testers for them, and their groups come out smaller than planned.
-
-**A carry that's above its `seated` can flood the other trials in its set,** since every existing
-tester who has no carried trial today is squeezed into the slots that are left. In a set named layout,
-give tabs a weight and a carry of 90, an old 10% and a pilot of 0%. Follow it with a new sidebar, with a
-weight of 10. Sidebar's 10% pilot then reaches 2,248 of those 5,000 testers.
-
-To spot either, run `compare` before the first stage. Look for a `carry` that's far from its `seated`,
-and check each `actual` against `planned` for every trial in that set, even those with no carry:
-
-    trial    stage  planned  actual  members  joined  left  exceptions
-    sidebar  pilot      10%   45.0%     2248    2248     0        2279
-
-    trial  carry  seated
-    tabs     90%   55.0%
-
-Then move the carry toward its `seated`. With a carry of 55, this pilot reaches 10.0%.
-
-**Settle carries before the first stage.** Adding, changing or removing one later reshuffles every
-trial on its ring that's at 1% to 99%, and a checked edit is refused for it.
-
-**Changing a tester from `new` to `existing` can move them,** on any ring with a carry, from their
-usual slot to a seat. They can lose a trial that way. No report shows it as a change, and the check of
-an edit doesn't see it.
+In a set, a carry also changes the size of the other trials, so see the warnings under
+[Using carries](#using-carries).
 
 ### Staff
 At each stage, a `staff` tester has every trial that's above 0%, whatever their slot, and none that's
 at 0%. They have an old group, as `existing` testers do, and count like any other member. They don't
 use up a trial's percentage, so a group can be above its plan. `exceptions` includes them wherever
 their usual slot misses a trial, and `seated` leaves them out. If anyone is staff, the first line of
-`compare` ends with their count.
-
-**Staff can't have two exclusive trials either.** So if anyone is staff, a plan is refused if any
-stage, even one that's past, has two trials of one set above 0%, as the example's plan does:
-
-    betagroups: dev is staff, and would have both tabs and sidebar at the stage pilot, which the plan makes exclusive
-    betagroups: the plan is refused
-
-Run such trials at different stages, or list nobody as staff while they run together.
-
-**Taking `staff` from someone can take trials from them,** since they go back to what their slot or
-their protection gives. No report shows that as a change. Making a protected tester staff ends their
-protection, so they lose any trial that's at 0%. `changes` lists that under the stage at which the
-trial went to 0%, which may be past. The check of an edit sees neither.
+`compare` ends with their count. Staff [can't be listed](#listing-staff) while two exclusive trials run
+together.
 
 ### Checking an edit
 Once testers are on a plan, edit a copy. Give any command the copy as its plan, with the plan that
-they're on as `--in-use`, and the stage that they've reached as `--at`. **An edit that's made without
-these options isn't checked,** and can take a trial from its testers even as it's raised.
+they're on as `--in-use`, and the stage that they've reached as `--at`.
 
 ```console
 $ sed -E 's/"weight": [0-9]+/"weight": 50/g' example/plan.json > tmp/edited.json
@@ -323,18 +360,9 @@ alone. The exit code is 2 for one option without the other, a stage that either 
 use that can't be read or has a mistake or an overlap, and `--out` naming the plan in use.
 
 It's also 2 if `--in-use` names the same file as the plan, by any path or link, since an edit that's
-made in place leaves nothing to compare it with. A separate file with the same text passes, so make
-the copy before the edit.
+made in place leaves nothing to compare it with.
 
     betagroups: --in-use names the plan itself: edit a copy
-
-The check has these limits, and warns of none:
-- **The stage in `--at` is taken on trust.** The edit to weights of 50, above, passes with `--at final`.
-  If testers are really at the pilot, it takes sidebar from them.
-- **The edited plan alone says what's exclusive.** So a checked edit can drop a set whose trials
-  haven't started, and testers can then have them together at a later stage.
-- **Once the first stage is deleted, `changes` compares the next with the old module,** and not with
-  the stage that was deleted. So it can list moves that won't happen, and `compare` counts them.
 
 ## What's proved
 All of these rules have the same limits:
