@@ -365,23 +365,22 @@ made in place leaves nothing to compare it with.
     betagroups: --in-use names the plan itself: edit a copy
 
 ## What's proved
-All of these rules have the same limits:
+`stet prove` shows that the rules in this section hold for every input. They all have the same limits:
 - They're about the plan and the testers once they've been read, and stop short of the text of a
   report or a message.
 - A tester's old group, or what they have "today", is what the Go module answers for their ID and each
   listed trial's name and `old_percent`. A new tester has none. It's proved that Go's answers and
   checksums are the ones used, but not that the plan describes the old module truly.
 - A rule that compares two runs is about a tester whose status is the same in both. It assumes that Go
-  gives the same answer to the same question, which is only tested.
+  gives the same answer to the same question.
 
 **Who is in a trial, in an accepted plan**
 - A trial at N% fills just N of the 100 slots. By itself it has the first N on its own ring, and in a
-  set it starts after the weights that are listed before it. How a checksum and a ring's name become a
-  usual slot is only tested.
+  set it starts after the weights that are listed before it.
 - A protected tester has just their old group, at every stage.
 - Staff have every trial that's above 0%, and none that's at 0%.
 - Everyone else has the trials that fill their seats. An existing tester's seat on a ring with a carry
-  is the one that's described above. Any other seat is the tester's usual slot.
+  is the one that's described under "Carries". Any other seat is the tester's usual slot.
 - Making one tester staff changes no other tester's groups, though it can get the plan refused.
 - At or below its carry, a trial goes to no existing or protected tester who lacks it today. At or
   above, each who has it today keeps it, unless they also have another carried trial of its set today.
@@ -405,19 +404,16 @@ All of these rules have the same limits:
     exclusive trials are above 0% at one stage.
   - A failed check, if it's checked as an edit.
 - A plan in which no trial goes above its weight has no overlap.
-- The mistake or the overlap that's named is one that the plan really has. That the overlap is the
-  first one is only tested.
+- The mistake or the overlap that's named is one that the plan really has.
 - A refusal over conflicts lists every protected or staff tester's, and only real ones. A staff
-  tester's has the first stage at which both trials are above 0%. Their order, and that none is listed
-  twice, are only tested.
+  tester's has the first stage at which both trials are above 0%.
 - No report is printed or saved until the plan has been accepted. The exit code is 1 just when it's
-  refused for an overlap, a conflict or a failed check. That a mistake in the plan or the testers
-  exits with 2, and a failed write with 3, is only tested.
+  refused for an overlap, a conflict or a failed check.
 
 **Checked edits**
 - If an edit is accepted, then at that stage nobody loses a trial whose percentage didn't fall, and
   nobody gains one that both plans list unless its percentage rose. A protected tester loses none.
-  This assumes that Go gives nobody a trial at 0%, which is only tested.
+  This assumes that Go gives nobody a trial at 0%.
 - The check names each trial that breaks one of the three rules under "Checking an edit", and no
   other. It names each once, for the first rule that it breaks, in the order of the plan in use.
 - The check never refuses an edit to the stages' percentages alone, though an overlap or a staff
@@ -426,7 +422,7 @@ All of these rules have the same limits:
   that `--at` names. Once the edited plan has passed by itself, a fault in the plan in use, or a stage
   that either plan lacks, exits with 2.
 - With `--in-use`, no report is printed or saved unless the library's `io.is_same_file` has said that
-  it and the plan aren't one file. That this sees through paths and links is only tested.
+  it and the plan aren't one file.
 
 **What the reports are made from**
 - The usual slots, with the exceptions applied, give exactly the members, and no exception is
@@ -440,20 +436,48 @@ All of these rules have the same limits:
   left.
 
 ## What's only tested
-Reading the files and handing what's in them to the proved code, the Go module and the Go code that
-calls it, the even spread of testers over usual slots, how near a group comes to its planned size, the
-headcount and the percentages in `compare`, turning the results into rows and messages, and that
-`--out` is saved all or nothing and never over an input. Also that each line of a list is one tester,
-that its first faulty row is the one named, and that a repeated option is a mistake.
+Tests try these on many inputs, but nothing proves them.
+- **The inputs.** The files are read rightly, and what's in them is handed to the proved code. Each
+  line of a list is one tester, and its first faulty row is the one that's named. A repeated option is
+  a mistake.
+- **The Go side.** The Go module, and the Go code that calls it, give the right answers. They give the
+  same answer to the same question, and give nobody a trial at 0%, as some of the proofs assume.
+- **The usual slots.** A checksum and a ring's name become the right usual slot. Testers are spread
+  evenly over those, and a group comes near its planned size.
+- **Refusals and exit codes.** The overlap that's named is the first one. Conflicts come in order, and
+  none is listed twice. A mistake in the plan or the testers exits with 2, and a failed write with 3.
+- **The reports.** The results are turned into the right rows and messages, and the headcount and the
+  percentages in `compare` are right.
+- **The files.** `--out` is saved all or nothing, and never over an input. `io.is_same_file` sees
+  through paths and links.
 
-test/model.py compares all four commands with a separate model on 1,200 random plans: every row and
-its order, every figure, and every line of a refusal. It also checks 2,000 random edits, and who gains
-or loses a trial in each that's accepted. Half of the plans and edits are drawn with carries.
-test/staff.py does the same for 400 more plans and 600 more edits, on lists with staff. Each command
-is run on a million testers, with and without the check, with carries and with staff, which takes
-about 1.5 seconds, and so is a refusal with a million conflicts.
+All four commands are compared with a separate model on 1,600 random plans. That covers every row and
+its order, every figure, and every line of a refusal. The model also checks 2,600 random edits, and who
+gains or loses a trial in each that's accepted. Of these, 400 plans and 600 edits are drawn with staff,
+and about half of each with carries. Each command is run on a million testers, with and without the
+check, with carries and with staff, and so is a refusal with a million conflicts.
 
 ## What's checked at run time
-The size of each answer from Go. Also, as the plan is read, that it has a stage, that no name is
-blank, that percentages, weights and carries are in range, and that a set's weights add up to at most
-100.
+The program checks the size of each answer from Go. As it reads the plan, it checks that there's a
+stage, that no name is blank, that percentages, weights and carries are in range, and that a set's
+weights add up to at most 100.
+
+## Working on the code
+A change has to pass `stet prove --thorough`, and then `stet test --thorough --scripts`. NOTES.md has
+the rules that must always hold, and the smaller ones that this page leaves out.
+
+| Job | Modules in src/ |
+|-|-|
+| Reading the options and the files | main, testers |
+| Checking a plan, and saying which slots a trial has | plans, which uses drafts, mistakes, overlaps and carries |
+| The arithmetic of a ring | slots, places, seats |
+| Asking the Go module | baselines, legacy |
+| Saying who is in each trial | rollouts, which uses conflicts and seating |
+| Stating what testers can rely on | promises, a part of rollouts |
+| Checking an edit | edits, plan_pairs |
+| Writing the reports | comparison, reports |
+
+The lemmas behind the claims are mostly in src/proofs/. A module's tests are beside it, and build
+their plans with src/sample_plans.tests. The tests of the whole command are in src/main.tests and
+src/end_to_end/. The scripts in test/ run the built command, and test/model.py is the model that two of
+them compare it with. test/readme.py runs each command that this page shows after a `$`.
