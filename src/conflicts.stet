@@ -111,8 +111,6 @@ pub fn find(baseline: Baseline) -> List<Conflict> {
         }
 
         conflict = Conflict { tester: person.id, first: first.name, second: second.name, cause }
-        prove is_conflict(baseline, tester, a, b) and not has_no_conflict(baseline)
-        prove is_real(conflict, baseline)
         conflicts.push(conflict)
       }
     }

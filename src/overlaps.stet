@@ -70,6 +70,7 @@ pub fn check(draft: Draft, trial_places: [Place]) {
   claim succeeds == are_rivals_apart(draft.trials, trial_places, draft.stages.size)
   claim if fails overlap { has_overlap(draft, overlap) }
 
+  // The loops go by places, which comes to the same as going by weights.
   proof rivals_are_apart_unless_they_overlap(draft, trial_places)
   for a, first in draft.trials {
     for b, second in draft.trials {

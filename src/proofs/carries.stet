@@ -92,8 +92,9 @@ proof fn carries_are_apart(a: Carried, b: Carried, draft: Draft, trial_places: [
   }
 
   if trial_places[a.trial].set is some(position) {
-    // Each share ends before any later one starts, and none wraps round the ring.
     spec set = draft.exclusive[position]
+
+    // Each share ends before any later one starts, and none wraps round the ring.
     prove every at, share in set.trials {
       every later in at + 1..=set.trials.size {
         set.weight_before(at) + share.weight <= set.weight_before(later) <= 100
