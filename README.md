@@ -8,9 +8,9 @@ It replaces the arithmetic of an old Go module, in legacy/, which has two faults
 every tester whose number has a negative remainder, so a 20% trial reaches about 60% of them. It also
 reshuffles people whenever a percentage changes. betagroups still calls it, for each tester's checksum
 and for the trials that they have today, which are their *old group*. It then uses the checksum to put
-each tester in one of 100 slots, and a trial at N% fills N of those.
+each tester in one of the 100 slots on a trial's *ring*, and a trial at N% fills N of those.
 
-It makes three promises:
+It makes three promises, each of which is proved:
 - Once testers are on the plan, raising a trial's percentage never takes it away from one of them.
 - Nobody is in two trials that the plan makes mutually exclusive.
 - A protected tester keeps their old group, or the plan is refused with the conflict named.
@@ -158,8 +158,8 @@ are wrong, with no warning: protected testers can lose a trial or gain one, a co
 and the reports misstate who changes groups. The same goes for a trial that an edit adds. Mending the
 slip later moves testers again, and a checked edit can't change an `old_percent`.
 
-**That the list is complete is taken on trust.** If it's cut off between two lines or leaves someone
-out, they get no exception and no warning, even if they're protected and the edit is checked.
+**Nothing checks that the list of testers is complete.** If it's cut off between two lines or leaves
+someone out, they get no exception and no warning, even if they're protected and the edit is checked.
 
 **The move from the old module to the first stage isn't a raise,** even if the percentage goes up. It
 may take a trial from any tester who isn't kept in it by protection, a carry or being staff. Each such
@@ -222,7 +222,7 @@ smaller than planned.
 **A carry that's above its `seated` can flood the other trials in its set,** since every existing
 tester who has no carried trial today is squeezed into the slots that are left. In a set named layout,
 give tabs a weight and a carry of 90, an old 10% and a pilot of 0%. Follow it with a new sidebar, with a
-weight of 10. Sidebar's 10% pilot then reaches 2,248 of those 5,000 testers.
+weight of 10. Sidebar's 10% pilot then reaches 2,248 of the 5,000 existing testers from tester-0 on.
 
 To spot either, run `compare` before the first stage. Look for a `carry` that's far from its `seated`,
 and check each `actual` against `planned` for every trial in that set, even those with no carry:
@@ -237,8 +237,8 @@ Then move the carry toward its `seated`. With a carry of 55, this pilot reaches 
 
 ### Large inputs
 **The time that a run takes goes by testers × trials × stages.** With the example's plan, `compare`
-takes about 1.5 seconds for a million testers, and 16 seconds for 10 million. For a million testers, 99
-carried trials in one set and 10 stages, it takes 92 seconds and 1 GB. A list of long IDs needs about
+took about 1.5 seconds for a million testers, and 16 seconds for 10 million. For a million testers, 99
+carried trials in one set and 10 stages, it took 92 seconds and 1 GB. A list of long IDs needs about
 four times its size in memory.
 
 ## The rules in detail
@@ -436,7 +436,7 @@ made in place leaves nothing to compare it with.
   left.
 
 ## What's only tested
-Tests try these on many inputs, but nothing proves them.
+Tests cover these, but nothing proves them.
 - **The inputs.** The files are read rightly, and what's in them is handed to the proved code. Each
   line of a list is one tester, and its first faulty row is the one that's named. A repeated option is
   a mistake.
